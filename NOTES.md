@@ -1,0 +1,18 @@
+# Notes
+
+## Open questions
+The spec leaves these open. Each was settled in the way that loses less.
+
+- **Which way does a link count?** The spec says both "anything linked to them" and "everything it links to". A link keeps the chunks at both of its ends, and chains are followed from every kept chunk, not only from changed ones.
+- **What does a restore do with a chunk that the backup lacks?** Backups are usually trimmed, so a gap says little. The chunk stays as it is, and the report counts it. So a restore doesn't undo building on land that the backup lacks.
+- **Which copy of a duplicated object survives a restore?** The one in the present world, so that nothing outside the rectangle changes.
+- **What if the world already has duplicates that a restore wouldn't replace?** The restore is refused, and names a pair. It could only keep rule 4 by breaking rule 5.
+
+## Rules that must always hold
+1. A chunk that one of us changed is never trimmed, and nor is the margin that we chose around it.
+2. Trimming never cuts a link: if one end is kept, so is the other.
+3. A kept chunk is the same in the copy, byte for byte.
+4. A restore never leaves two objects with the same identity.
+5. A restore changes nothing outside its rectangle.
+6. A restore tells us of every broken portal, and of every object that it would have duplicated.
+7. Our world and our backups are never written to, and a copy appears whole or not at all.
