@@ -1,0 +1,72 @@
+// A region file's sector table, and the records that it points to. FORMAT.md has the layout.
+import crc
+import ./region { Slot, slot_count }
+
+const magic = "WTR1"
+const sector_size = 512
+const checksum_offset = 4
+const table_offset = 8
+const entry_size = 8
+const table_end = table_offset + slot_count * entry_size
+const header_sectors = 17
+
+// The record in each slot. It's empty if there's no chunk there.
+pub type Records = List<List<u8>> where it.size == slot_count
+
+pub table Damage | message: Str {
+  not_a_region   | "it isn't a region file, or its header is cut short"
+  bad_checksum   | "its sector table doesn't match its checksum"
+  outside        | "its sector table points outside the file's records"
+  overlap        | "its sector table gives one sector to two chunks"
+}
+
+// Writes the records one after another, with no free sectors.
+pub fn encode(records: Records) -> List<u8> {
+  var file = List.filled(header_sectors * sector_size, u8(0))
+  for slot, record in records {
+    if record.is_empty() { continue }
+    file.store_be32(entry_offset(slot), u32(file.size / sector_size))
+    file.store_be32(entry_offset(slot) + 4, u32(record.size))
+    file.extend(record)
+    file.grow_to(file.size.round_up(sector_size), 0)
+  }
+
+  file[..checksum_offset].copy_from(magic)
+  file.store_be32(checksum_offset, table_checksum(file))
+  file
+}
+
+pub fn decode(file: [u8]) -> Records fails Damage {
+  claim never panics
+
+  if file.size < table_end or not file.starts_with(magic) { fail :not_a_region }
+  if file.load_be32(checksum_offset) != table_checksum(file) { fail :bad_checksum }
+
+  var records = List<List<u8>>()
+  var is_used = List.filled(file.size.ceil_div(sector_size), false)
+  for slot in 0..slot_count {
+    first_sector = Int(file.load_be32(entry_offset(slot)))
+    size = Int(file.load_be32(entry_offset(slot) + 4))
+    if size == 0 {
+      records.push([])
+      continue
+    }
+
+    start = first_sector * sector_size
+    if first_sector < header_sectors or start + size > file.size { fail :outside }
+    edit claimed = is_used[first_sector..first_sector + size.ceil_div(sector_size)]
+    if claimed.has(true) { fail :overlap }
+    claimed.fill(true)
+    records.push(file[start..start + size])
+  }
+
+  records
+}
+
+fn entry_offset(slot: Slot) -> Size { table_offset + slot * entry_size }
+
+fn table_checksum(file: [u8]) -> u32 {
+  require file.size >= table_end
+
+  crc.crc32(0, file[table_offset..table_end])
+}
