@@ -20,24 +20,81 @@ pub table Damage | message: Str {
   overlap        | "its sector table gives one sector to two chunks"
 }
 
+// Reading a file that was written here gives back each record, byte for byte.
+pub proof fn reads_back(records: Records, slot: Slot) {
+  claim if decode(encode(records)) returns found { found[slot] == records[slot] }
+}
+
+// Whether the slot's entry in the table points to exactly these bytes.
+pub spec fn holds(file: [u8], slot: Int, record: [u8]) -> Bool {
+  if file.size < table_end or slot < 0 or slot >= slot_count { return false }
+  entry = table_offset + slot * entry_size
+  start = number_at(file, entry) * sector_size
+  size = number_at(file, entry + 4)
+  size == record.size
+    and (size == 0
+      or (table_end <= start and start + size <= file.size and file[start..start + size] == record))
+}
+
+spec fn number_at(file: [u8], offset: Int) -> Int {
+  require 0 <= offset <= file.size - 4
+
+  Int(file[offset]) * 0x100_0000
+    + Int(file[offset + 1]) * 0x1_0000
+    + Int(file[offset + 2]) * 0x100
+    + Int(file[offset + 3])
+}
+
 // Writes the records one after another, with no free sectors.
 pub fn encode(records: Records) -> List<u8> {
+  claim every slot in 0..slot_count { holds(result, slot, records[slot]) }
+
   var file = List.filled(header_sectors * sector_size, u8(0))
   for slot, record in records {
-    if record.is_empty() { continue }
-    file.store_be32(entry_offset(slot), u32(file.size / sector_size))
-    file.store_be32(entry_offset(slot) + 4, u32(record.size))
-    file.extend(record)
-    file.grow_to(file.size.round_up(sector_size), 0)
+    invariant file.size >= table_end and file.size % sector_size == 0
+    invariant every done in 0..slot { holds(file, done, records[done]) }
+
+    append(edit file, slot, record)
+  }
+
+  seal(edit file)
+  file
+}
+
+fn append(edit file: List<u8>, slot: Slot, record: [u8]) {
+  require file.size >= table_end, file.size % sector_size == 0
+  claim file.size >= table_end and file.size % sector_size == 0
+  claim holds(file, slot, record)
+  claim every other in 0..slot {
+    every earlier: List<u8> {
+      if holds(old file, other, earlier) { holds(file, other, earlier) }
+    }
+  }
+
+  first_sector = if record.is_empty() { 0 } else { file.size / sector_size }
+  file.store_be32(entry_offset(slot), u32(first_sector))
+  file.store_be32(entry_offset(slot) + 4, u32(record.size))
+  file.extend(record)
+  file.grow_to(file.size.round_up(sector_size), 0)
+}
+
+fn seal(edit file: List<u8>) {
+  require file.size >= table_end
+  claim every slot in 0..slot_count {
+    every record: List<u8> {
+      if holds(old file, slot, record) { holds(file, slot, record) }
+    }
   }
 
   file[..checksum_offset].copy_from(magic)
   file.store_be32(checksum_offset, table_checksum(file))
-  file
 }
 
 pub fn decode(file: [u8]) -> Records fails Damage {
   claim never panics
+  claim if succeeds {
+    every slot in 0..slot_count { holds(file, slot, result[slot]) }
+  }
 
   if file.size < table_end or not file.starts_with(magic) { fail :not_a_region }
   if file.load_be32(checksum_offset) != table_checksum(file) { fail :bad_checksum }
@@ -45,6 +102,9 @@ pub fn decode(file: [u8]) -> Records fails Damage {
   var records = List<List<u8>>()
   var is_used = List.filled(file.size.ceil_div(sector_size), false)
   for slot in 0..slot_count {
+    invariant records.size == slot
+    invariant every done in 0..slot { holds(file, done, records[done]) }
+
     first_sector = Int(file.load_be32(entry_offset(slot)))
     size = Int(file.load_be32(entry_offset(slot) + 4))
     if size == 0 {
