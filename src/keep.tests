@@ -1,0 +1,67 @@
+import ./samples { SmallChunk, at, holding, portal, small_world }
+
+const policy = Policy { margin: 1, min_visit: 1m }
+
+test "each chunk gets the first reason that fits it" {
+  world = Map.of_pairs([
+    (at(0, 0), Chunk { player_changes: 1, objects: [portal(1, 2, at(900, 0))] }),
+    (at(1, -1), Chunk { visit_seconds: 999 }),
+    (at(2, 0), Chunk { visit_seconds: 59 }),
+    (at(3, 0), Chunk { visit_seconds: 60 }),
+    (at(900, 0), Chunk {}),
+    (at(901, 0), Chunk {}),
+  ])
+  expected: List<(Position, Reason)> = [
+    (at(0, 0), :changed),
+    (at(1, -1), :nearby),
+    (at(3, 0), :visited),
+    (at(900, 0), :linked),
+  ]
+  expect plan(world, policy) == Map.of_pairs(expected)
+}
+
+test "a long chain that leads to a home is kept" {
+  var world = Map.of_pairs([(at(0, 0), Chunk { player_changes: 1 })])
+  for i in 1..300 {
+    world[at(9 * i, 0)] = holding([portal(u64(i), u64(i - 1), at(9 * i - 9, 0))])
+  }
+
+  expect plan(world, policy).size == 300
+}
+
+test "two forgotten portals don't keep each other, and a link to nowhere keeps nothing" {
+  world = Map.of_pairs([
+    (at(0, 0), Chunk { player_changes: 1, objects: [portal(3, 4, at(7, 7))] }),
+    (at(10, 0), holding([portal(1, 2, at(20, 0)), portal(5, 4, at(7, 7))])),
+    (at(20, 0), holding([portal(2, 1, at(10, 0))])),
+  ])
+  expect plan(world, policy).keys() == [at(0, 0)]
+}
+
+// Goes over the world again and again, until nothing more has to be kept.
+fn slow_plan(world: World, width: Int) -> Set<Position> {
+  var kept = Set<Position>()
+  loop {
+    size_before = kept.size
+    for a, first in world {
+      if first.visit_seconds >= 60 { kept.add(a) }
+      for b, _ in world {
+        if first.player_changes != 0 and (a.x - b.x).abs() <= width and (a.z - b.z).abs() <= width {
+          kept.add(b)
+        }
+
+        is_linked = first.objects.any(object => object.link?.position == b)
+        if is_linked and (kept.has(a) or kept.has(b)) { kept.extend([a, b]) }
+      }
+    }
+
+    if kept.size == size_before { return kept }
+  }
+}
+
+type SmallWidth = Int where 0 <= it <= 3
+
+test "matches a slow model" (chunks: List<SmallChunk>, width: SmallWidth) {
+  world = small_world(chunks)
+  expect Set.of(plan(world, Policy { ..policy, margin: width }).keys()) == slow_plan(world, width)
+}
