@@ -1,5 +1,6 @@
 // A region is the square of chunks that share a file, in which each has a numbered slot.
 import ./geometry { Position }
+import ./world { World }
 
 const side = 32
 pub const slot_count = side * side
@@ -25,6 +26,11 @@ pub fn slot_of(position: Position) -> Slot {
 
 pub fn Region.position_of(self, slot: Slot) -> Position {
   Position { x: @x * side + slot % side, z: @z * side + slot / side }
+}
+
+// Whether two worlds have the same chunks in this region.
+pub fn Region.is_same_in(self, a: World, b: World) -> Bool {
+  every slot in 0..slot_count { a.get(@position_of(slot)) == b.get(@position_of(slot)) }
 }
 
 pub fn Region.file_name(self) -> Text { "r.{@x}.{@z}{extension}" }

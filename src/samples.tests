@@ -1,5 +1,8 @@
 // Short ways for tests to write parts of a world.
 import ./geometry { Coordinate, Position }
+import ./record { Record }
+import ./region { Region, slot_count, slot_of }
+import ./sectors
 import ./world { Chunk, Id, Kind, Link, Object, World }
 
 pub fn at(x: Coordinate, z: Coordinate) -> Position { Position { x, z } }
@@ -39,4 +42,16 @@ pub fn small_world(chunks: [SmallChunk]) -> World {
 fn small_object(small: SmallObject) -> Object {
   link = small.link.map(((id, x, z)) => Link { id: u64(id), position: at(x, z) })
   Object { id: u64(small.id), kind: small.kind, link }
+}
+
+// The files of a world in which every chunk has the same terrain.
+pub fn files_of(folder: Str, world: World, terrain: Str = "rock") -> List<(Text, List<u8>)> {
+  var regions = Map<Region, List<List<u8>>>()
+  for position, chunk in world {
+    edit records =
+      regions.get_or_insert(Region.containing(position), List.filled(slot_count, List<u8>()))
+    records[slot_of(position)] = record.encode(Record { position, chunk, terrain })
+  }
+
+  regions.map((region, records) => ("{folder}/{region.file_name()}", sectors.encode(records)))
 }

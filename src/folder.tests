@@ -1,0 +1,57 @@
+import system { FakeDisk }
+import ./samples { SmallChunk, at, files_of, small_world }
+import ./world { Chunk }
+
+with Fs, Disk, FileInfo, FileControl = FakeDisk.new()
+
+const one_chunk: World = Map.of_pairs([(at(1, 2), Chunk {})])
+
+fn put(world: World) {
+  for (name, bytes) in files_of("w", world) { Fs.write_file(name, bytes) }
+}
+
+test "a world reads back" (chunks: List<SmallChunk>) {
+  var world = small_world(chunks)
+  world[at(-2_147_483_648, 2_147_483_647)] = Chunk {}
+  put(world)
+  Fs.files["w/notes.txt"] = []
+  opened = Folder.open("w")
+  expect opened.world == world and opened.other_names == ["notes.txt"]
+}
+
+test "a folder that isn't a world is refused" {
+  Fs.files["w/notes.txt"] = []
+  expect Folder.open("w") fails Error { path: "w", problem: :no_regions }
+  Fs.files["w/r.00.0.region"] = []
+  expect Folder.open("w") fails Error { path: "w/r.00.0.region", problem: :bad_name }
+}
+
+test "a region under another's name is refused" {
+  put(one_chunk)
+  io.rename("w/r.0.0.region", "w/r.1.0.region")
+  expect Folder.open("w") fails Error { problem: :misplaced_chunk(Position { x: 33, z: 2 }), .. }
+}
+
+test "damage is refused, unless it's to padding" (offset: u16, byte: u8?) {
+  var bytes = copy files_of("w", one_chunk)[0].1
+  index = Int(offset) % bytes.size
+  if byte is some(wrong) { bytes[index] = wrong } else { bytes.truncate(index) }
+  Fs.files["w/r.0.0.region"] = bytes
+  opened = Folder.open("w") catch Error(_) { return }
+  expect sectors.encode(opened.records(Region { x: 0, z: 0 })) == files_of("w", one_chunk)[0].1
+}
+
+test "a chunk that changes after the folder is opened is noticed" {
+  put(one_chunk)
+  opened = Folder.open("w")
+  put(Map.of_pairs([(at(1, 2), Chunk { player_changes: 1 })]))
+  expect opened.records(Region { x: 0, z: 0 }) fails Error { problem: :changed, .. }
+}
+
+test "a new region is noticed" {
+  put(one_chunk)
+  opened = Folder.open("w")
+  opened.check_unchanged()
+  put(Map.of_pairs([(at(99, 99), Chunk {})]))
+  expect opened.check_unchanged() fails Error { problem: :changed, .. }
+}
