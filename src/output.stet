@@ -1,0 +1,64 @@
+// Writes a world to a new folder. Every command that writes goes through here.
+import file_trees
+import io
+import system
+import ./folder { Folder }
+import ./region { Region }
+import ./sectors { Records }
+import ./world { World }
+
+pub type Error = exists(Text) | inside_source(out: Text, source: Text)
+
+pub Error is Shown {
+  fn text(self) -> Text {
+    match self {
+      :exists(out) => "{out} already exists. Choose a new folder for --out"
+      :inside_source(out, source) => "{out} is inside {source}. Choose a folder elsewhere for --out"
+    }
+  }
+}
+
+// The library's limits are meant for other people's archives, and a world may be any size.
+const options = system.TreeOptions {
+  max_total_bytes: Size.largest(),
+  max_entries: Size.largest(),
+  mode: 0o666,
+}
+
+// Saves the records that `records_in` gives for each of the world's regions, and returns the number
+// of bytes written. The folder appears whole, and only if the `sources` haven't changed.
+pub fn save<E>(
+  out: Path,
+  world: World,
+  sources: [read Folder],
+  records_in: fn(Region) -> Records fails E,
+) -> Int {
+  if io.exists(out) { fail Error.exists(out.display()) }
+  for source in sources {
+    if io.is_within(out, source.path) {
+      fail Error.inside_source(out.display(), source.path.display())
+    }
+  }
+
+  var regions = Set<Region>(), size = 0
+  for position, _ in world { regions.add(Region.containing(position)) }
+  file_trees.save_tree_with(out, options, (edit tree) => {
+    for region in regions {
+      records = records_in(region)
+      if not is_as_planned(region, records, world) { panic("a region isn't as it was planned") }
+      file = sectors.encode(records)
+      tree.add_file(region.file_name(), add => add(file))
+      size += file.size
+    }
+
+    for source in sources { source.check_unchanged() }
+  })
+
+  size
+}
+
+// The rules are proved of a World, and this check carries them over to the bytes that are saved.
+fn is_as_planned(region: Region, records: Records, world: World) -> Bool {
+  chunks = folder.chunks_in(region, records) catch _ { return false }
+  region.is_same_in(world, chunks)
+}
