@@ -5,7 +5,9 @@ import file_trees
 import io
 import system
 import ./folder { Folder }
+import ./history
 import ./keep { Policy }
+import ./landscape { Landscape }
 import ./margin
 import ./output
 import ./report
@@ -25,9 +27,22 @@ const default_min_visit = 5m
 
 // Shrinks a shared game world, keeping homes, their surroundings and anything linked to them.
 type Command =
+  | generate(GenerateOptions)           // make up a world that some friends have played in
   | trim(world: cli.File, TrimOptions)  // write a compacted copy without the barely visited chunks
 
 Command is cli.Cli
+
+type PlayerCount = Size where it >= 1
+
+data GenerateOptions {
+  out: cli.File,  // the new folder for the world
+  seed: Int = 1,  // the same seed gives the same world
+  days: Size = 30,  // how long they have played. Fewer days give a backup of the same world
+  players: PlayerCount = 4,  // how many friends play
+  radius: history.Radius = 96,  // how many chunks it is from the center to the border
+}
+
+GenerateOptions is cli.Cli { out as "-o --out FOLDER" }
 
 data TrimOptions {
   out: cli.File,                            // the new folder for the copy
@@ -54,8 +69,16 @@ fn main() -> u8 {
 
 fn run(command: Command) {
   match command {
+    :generate(options) => run_generate(options)
     :trim(world, options) => run_trim(world.path(), options)
   }
+}
+
+fn run_generate(options: GenerateOptions) {
+  land = Landscape { seed: options.seed }
+  world = history.play(land, options.radius, options.players, options.days)
+  size = output.save(options.out.path(), world, [], region => land.records(region, world))
+  Console.print("Wrote {options.out.text()}: {report.chunks(world.size)}, {report.bytes(size)}.")
 }
 
 fn run_trim(path: Path, options: TrimOptions) {

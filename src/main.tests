@@ -45,6 +45,27 @@ fn refusal(message: Str) -> CommandResult {
   CommandResult { exit_code: 1, stderr: "worldtrim: {message}\n" }
 }
 
+// ## generate
+
+test "a seed always gives the same world, which the other commands can read" with scenarios {
+  with_village(() => {
+    for arguments in ["-o a", "-o b", "-o c --seed 2"] {
+      expect run_command("generate --radius 3 --days 2 {arguments}").exit_code == 0
+    }
+
+    expect read_file_bytes("a/r.0.0.region") == read_file_bytes("b/r.0.0.region")
+    expect read_file_bytes("a/r.0.0.region") != read_file_bytes("c/r.0.0.region")
+    expect run_command("trim a -o small").exit_code == 0
+  })
+}
+
+test "generate refuses impossible numbers" with scenarios {
+  with_village(() => {
+    option = each("--players 0", "--days -1", "--radius -1", "--radius 2147483648")
+    expect run_command("generate -o a {option}").exit_code == 2
+  })
+}
+
 // ## trim
 
 test "trim copies what's worth keeping, and leaves the world alone" with scenarios {
@@ -132,6 +153,7 @@ fn count_region_files() -> Int {
 table Writer | arguments: Str {
   trim       | "trim w -o new"
   trim_less  | "trim w -o new --margin 9"
+  generate   | "generate -o new --radius 0 --days 1"
 }
 
 test "whatever fails, the new folder is whole or missing" (writer: Writer) with scenarios {
