@@ -47,3 +47,14 @@ pub fn Rectangle.stretched_to(self, position: Position) -> Rectangle {
 pub fn Rectangle.has(self, position: Position) -> Bool {
   @low.x <= position.x <= @high.x and @low.z <= position.z <= @high.z
 }
+
+pub fn Rectangle.width(self) -> Int { @high.x - @low.x + 1 }
+pub fn Rectangle.height(self) -> Int { @high.z - @low.z + 1 }
+
+// The smallest rectangle that has all the positions, or none if there aren't any.
+pub fn Rectangle.around(positions: [Position]) -> Rectangle? {
+  first = try positions.first()
+  var bounds = Rectangle(first, first)
+  for position in positions { bounds = bounds.stretched_to(position) }
+  bounds
+}

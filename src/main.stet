@@ -5,12 +5,14 @@ import file_trees
 import io
 import system
 import ./folder { Folder }
+import ./geometry { Position, Rectangle }
 import ./history
 import ./keep { Policy }
 import ./landscape { Landscape }
 import ./margin
 import ./output
 import ./report
+import ./text_map
 import ./trim
 
 // Nothing is ever written, except as a new folder.
@@ -28,11 +30,12 @@ const default_min_visit = 5m
 // Shrinks a shared game world, keeping homes, their surroundings and anything linked to them.
 type Command =
   | generate(GenerateOptions)           // make up a world that some friends have played in
+  | map(world: cli.File, MapOptions)    // draw what trim would keep
   | trim(world: cli.File, TrimOptions)  // write a compacted copy without the barely visited chunks
 
 Command is cli.Cli
 
-type PlayerCount = Size where it >= 1
+type PlayerCount = Int where it >= 1
 
 data GenerateOptions {
   out: cli.File,  // the new folder for the world
@@ -43,6 +46,15 @@ data GenerateOptions {
 }
 
 GenerateOptions is cli.Cli { out as "-o --out FOLDER" }
+
+data MapOptions {
+  margin: margin.Width = default_margin,    // keep this many chunks around each changed one
+  min_visit: Duration = default_min_visit,  // keep chunks that were visited for at least this long
+  area: (Position, Position)?,              // draw only the rectangle with these opposite corners
+  size: text_map.SquareCount = 36,          // the most squares along each side of the map
+}
+
+MapOptions is cli.Cli { area as "--area X,Z X,Z" }
 
 data TrimOptions {
   out: cli.File,                            // the new folder for the copy
@@ -70,6 +82,7 @@ fn main() -> u8 {
 fn run(command: Command) {
   match command {
     :generate(options) => run_generate(options)
+    :map(world, options) => run_map(world.path(), options)
     :trim(world, options) => run_trim(world.path(), options)
   }
 }
@@ -79,6 +92,19 @@ fn run_generate(options: GenerateOptions) {
   world = history.play(land, options.radius, options.players, options.days)
   size = output.save(options.out.path(), world, [], region => land.records(region, world))
   Console.print("Wrote {options.out.text()}: {report.chunks(world.size)}, {report.bytes(size)}.")
+}
+
+fn run_map(path: Path, options: MapOptions) {
+  source = Folder.open(path)
+  plan = keep.plan(source.world, Policy { margin: options.margin, min_visit: options.min_visit })
+  area = if options.area is some((a, b)) {
+    Rectangle(a, b)
+  } else {
+    Rectangle.around(source.world.keys()) else fail error.other("the world has no chunks")
+  }
+
+  Console.print(text_map.draw(source.world, plan, area, options.size))
+  Console.print(report.plan_summary(source.world, plan))
 }
 
 fn run_trim(path: Path, options: TrimOptions) {

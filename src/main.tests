@@ -66,14 +66,63 @@ test "generate refuses impossible numbers" with scenarios {
   })
 }
 
+// ## map
+
+const legend = "## changed by a player   ++ in the margin   oo visited   @@ linked   . dropped"
+
+const summary =
+  "Keeping 4 of 6 chunks: 1 changed by a player, 1 in the margin, 1 visited, 1 linked."
+
+test "the map shows why each chunk is kept" with scenarios {
+  with_village(() => {
+    expect run_command("map w") == printed([
+      "Chunks -6,-1 to 7,1, 1 by 1 to a square. North is up.",
+      "-1                         .",
+      " 0             ##        .   oo",
+      " 1 @@            ++",
+      legend,
+      summary,
+    ])
+  })
+}
+
+test "a square of several chunks shows the one that matters most" with scenarios {
+  with_village(() => {
+    expect run_command("map w --size 3") == printed([
+      "Chunks -6,-1 to 7,1, 5 by 5 to a square. North is up.",
+      "-1 @@##oo",
+      legend,
+      summary,
+    ])
+  })
+}
+
+test "a map of one area still follows links from outside it" with scenarios {
+  with_village(() => {
+    expect run_command("map w --area -5,1 -7,0") == printed([
+      "Chunks -7,0 to -5,1, 1 by 1 to a square. North is up.",
+      "0",
+      "1   @@",
+      legend,
+      summary,
+    ])
+  })
+}
+
+test "a map of the whole grid still fits" with scenarios {
+  with_village(() => {
+    expect run_command("map w --area -2147483648,-2147483648 2147483647,2147483647").stdout
+        .lines().size
+      == 39
+  })
+}
+
 // ## trim
 
 test "trim copies what's worth keeping, and leaves the world alone" with scenarios {
   with_village(() => {
-    expect run_command("trim w --out small") == printed([
-      "Keeping 4 of 6 chunks: 1 changed by a player, 1 in the margin, 1 visited, 1 linked.",
-      "Wrote small: 19.0 KiB, from 28.5 KiB.",
-    ])
+    expect run_command("trim w --out small")
+      == printed([summary, "Wrote small: 19.0 KiB, from 28.5 KiB."])
     expect is_saved("small", worth_keeping()) and read_file_bytes("small/r.0.-1.region") is none
     expect is_saved("w", village())
   })
