@@ -58,3 +58,8 @@ pub fn Rectangle.around(positions: [Position]) -> Rectangle? {
   for position in positions { bounds = bounds.stretched_to(position) }
   bounds
 }
+
+// How far a position is east and south of the rectangle's northwest corner.
+pub fn Rectangle.offset_of(self, position: Position) -> (Int, Int) {
+  (position.x - @low.x, position.z - @low.z)
+}

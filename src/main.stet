@@ -14,6 +14,7 @@ import ./output
 import ./report
 import ./text_map
 import ./trim
+import ./svg_map
 
 // Nothing is ever written, except as a new folder.
 claim never uses files except [
@@ -51,7 +52,8 @@ data MapOptions {
   margin: margin.Width = default_margin,    // keep this many chunks around each changed one
   min_visit: Duration = default_min_visit,  // keep chunks that were visited for at least this long
   area: (Position, Position)?,              // draw only the rectangle with these opposite corners
-  size: text_map.SquareCount = 36,          // the most squares along each side of the map
+  size: text_map.SquareCount = 36,          // the most squares along each side of a text map
+  svg: Bool,                                // print an SVG picture in place of text
 }
 
 MapOptions is cli.Cli { area as "--area X,Z X,Z" }
@@ -103,8 +105,12 @@ fn run_map(path: Path, options: MapOptions) {
     Rectangle.around(source.world.keys()) else fail error.other("the world has no chunks")
   }
 
-  Console.print(text_map.draw(source.world, plan, area, options.size))
-  Console.print(report.plan_summary(source.world, plan))
+  if options.svg {
+    Console.print(svg_map.draw(source.world, plan, area))
+  } else {
+    Console.print(text_map.draw(source.world, plan, area, options.size))
+    Console.print(report.plan_summary(source.world, plan))
+  }
 }
 
 fn run_trim(path: Path, options: TrimOptions) {

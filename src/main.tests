@@ -117,6 +117,15 @@ test "a map of the whole grid still fits" with scenarios {
   })
 }
 
+test "the picture shows the home, and its portal's link" with scenarios {
+  with_village(() => {
+    picture = run_command("map w --svg").stdout.replace("\"", "'")
+    expect picture.starts_with("<svg ") and picture.contains(summary)
+    expect picture.contains("<rect x='6' y='1' width='1' height='1' fill='#ff4d4d'/>")
+    expect picture.contains("<line x1='6' y1='1' x2='0' y2='2'")
+  })
+}
+
 // ## trim
 
 test "trim copies what's worth keeping, and leaves the world alone" with scenarios {

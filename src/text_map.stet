@@ -26,8 +26,8 @@ pub fn draw(world: World, plan: Plan, area: Rectangle, max_squares: SquareCount)
   var reasons_by_square = Map<(Int, Int), List<Reason>>()
   for position, _ in world {
     if not area.has(position) { continue }
-    square = ((position.x - area.low.x) / scale, (position.z - area.low.z) / scale)
-    edit reasons = reasons_by_square.get_or_insert(square, [])
+    (east, south) = area.offset_of(position)
+    edit reasons = reasons_by_square.get_or_insert((east / scale, south / scale), [])
     if plan.get(position) is some(reason) { reasons.push_unique(reason) }
   }
 
