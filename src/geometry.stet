@@ -48,6 +48,17 @@ pub fn Rectangle.has(self, position: Position) -> Bool {
   @low.x <= position.x <= @high.x and @low.z <= position.z <= @high.z
 }
 
+pub fn Rectangle.overlaps(self, other: Rectangle) -> Bool {
+  claim every position: Position {
+    if @has(position) and other.has(position) { result }
+  }
+
+  @low.x <= other.high.x
+    and other.low.x <= @high.x
+    and @low.z <= other.high.z
+    and other.low.z <= @high.z
+}
+
 pub fn Rectangle.width(self) -> Int { @high.x - @low.x + 1 }
 pub fn Rectangle.height(self) -> Int { @high.z - @low.z + 1 }
 

@@ -10,8 +10,10 @@ import ./history
 import ./keep { Policy }
 import ./landscape { Landscape }
 import ./margin
+import ./merge
 import ./output
 import ./report
+import ./restore
 import ./text_map
 import ./trim
 import ./svg_map
@@ -33,6 +35,8 @@ type Command =
   | generate(GenerateOptions)           // make up a world that some friends have played in
   | map(world: cli.File, MapOptions)    // draw what trim would keep
   | trim(world: cli.File, TrimOptions)  // write a compacted copy without the barely visited chunks
+  // write a copy in which a rectangle comes from a backup
+  | restore(world: cli.File, backup: cli.File, RestoreOptions)
 
 Command is cli.Cli
 
@@ -66,6 +70,25 @@ data TrimOptions {
 
 TrimOptions is cli.Cli { out as "-o --out FOLDER" }
 
+data RestoreOptions {
+  area: (Position, Position),  // two opposite corners of the rectangle, in chunks
+  out: cli.File?,              // the new folder for the copy. Without it, you only get the report
+}
+
+RestoreOptions is cli.Cli { area as "--area X,Z X,Z", out as "-o --out FOLDER" }
+
+type Refusal = nothing_to_draw | nothing_to_keep | nothing_to_restore(Rectangle)
+
+Refusal is Shown {
+  fn text(self) -> Text {
+    match self {
+      :nothing_to_draw => "the world has no chunks"
+      :nothing_to_keep => "nothing would be kept. Try a lower --min-visit"
+      :nothing_to_restore(area) => "the backup has no chunks in {area}"
+    }
+  }
+}
+
 fn main() -> u8 {
   command = cli.read<Command>("worldtrim") catch e { return cli.report(e) }
   run(command) catch e {
@@ -86,6 +109,7 @@ fn run(command: Command) {
     :generate(options) => run_generate(options)
     :map(world, options) => run_map(world.path(), options)
     :trim(world, options) => run_trim(world.path(), options)
+    :restore(world, backup, options) => run_restore(world.path(), backup.path(), options)
   }
 }
 
@@ -102,7 +126,7 @@ fn run_map(path: Path, options: MapOptions) {
   area = if options.area is some((a, b)) {
     Rectangle(a, b)
   } else {
-    Rectangle.around(source.world.keys()) else fail error.other("the world has no chunks")
+    Rectangle.around(source.world.keys()) else fail Refusal.nothing_to_draw
   }
 
   if options.svg {
@@ -116,15 +140,35 @@ fn run_map(path: Path, options: MapOptions) {
 fn run_trim(path: Path, options: TrimOptions) {
   source = open_to_copy(path)
   plan = keep.plan(source.world, Policy { margin: options.margin, min_visit: options.min_visit })
-  if plan.is_empty() {
-    fail error.other("nothing would be kept. Try a lower --min-visit")
-  }
+  if plan.is_empty() { fail Refusal.nothing_to_keep }
 
   size = trim.save(source, plan, options.out.path())
   Console.print(report.plan_summary(source.world, plan))
   Console.print(
     "Wrote {options.out.text()}: {report.bytes(size)}, from {report.bytes(source.size())}."
   )
+}
+
+fn run_restore(world_path: Path, backup_path: Path, options: RestoreOptions) {
+  claim if options.out is none { file_trees.save_tree_with never called }
+
+  present = open_to_copy(world_path)
+  backup = Folder.open(backup_path)
+  area = Rectangle(options.area.0, options.area.1)
+  if not backup.world.any((position, _) => area.has(position)) {
+    fail Refusal.nothing_to_restore(area)
+  }
+
+  merged = merge.merge(present.world, backup.world, area)
+  outcome: Text = if options.out is some(out) {
+    size = restore.save(present, backup, area, merged.world, out.path())
+    "Wrote {out.text()}: {report.bytes(size)}."
+  } else {
+    "Nothing was written. Add --out FOLDER to write the restored world."
+  }
+
+  Console.print(report.restore_summary(present.world, backup.world, area, merged))
+  Console.print(outcome)
 }
 
 // Warns of what a copy won't have, since someone may be about to delete the original.

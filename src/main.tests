@@ -5,7 +5,7 @@ import server/scenarios {
   CommandResult, check_all_or_nothing, check_concurrent, read_file_bytes, run_command, write_file,
 }
 import ./samples { at, files_of, holding, portal }
-import ./world { Chunk, World }
+import ./world { Chunk, Object, World }
 
 // A home, its garden, a lookout, and the far end of its portal.
 fn worth_keeping() -> World {
@@ -206,12 +206,98 @@ fn count_region_files() -> Int {
   count
 }
 
+// ## restore
+
+const cart = Object { id: 3, kind: :cart }
+
+// Since the backup, the cart has left home, and the portal there has been rebuilt to lead
+// elsewhere.
+fn with_backup(scene: fn()) {
+  with_village(() => {
+    put(
+      "then",
+      Map.of_pairs([
+        (at(0, 0), holding([portal(1, 2, at(70, 0)), cart])),
+        (at(70, 0), holding([portal(2, 1, at(0, 0))])),
+      ]),
+      "old",
+    )
+    put("now", Map.of_pairs([(at(0, 0), holding([portal(4, 5, at(-9, 0))]))]))
+    put("now", outskirts())
+    scene()
+  })
+}
+
+fn outskirts() -> World {
+  Map.of_pairs([
+    (at(-9, 0), holding([portal(5, 4, at(0, 0)), cart])),
+    (at(-8, 0), holding([portal(6, 7, at(-9, 0))])),
+    (at(-1, 0), Chunk { player_changes: 1 }),
+  ])
+}
+
+const restore_report = """
+  Restoring 1 chunk in -1,-1 to 1,1.
+  Not in the backup, so left alone: 1 chunk (1 changed by a player).
+  Objects left out, because they would be duplicated: 1
+    cart #3 at 0,0 is already at -9,0
+  Objects removed with the chunks that are replaced: 1
+    portal #4 at 0,0
+  Broken portals and other links: 3
+    portal #5 at -9,0 links to #4 at 0,0, but that object isn't there
+    portal #6 at -8,0 links to #7 at -9,0, but that object isn't there (already broken)
+    portal #1 at 0,0 links to #2 at 70,0, but that chunk doesn't exist
+  """
+
+test "restore brings back the old terrain, and reports duplicates and broken portals"
+    with scenarios {
+  with_backup(() => {
+    expect run_command("restore now then --area -1,-1 1,1 -o new")
+      == printed([restore_report, "Wrote new: 19.0 KiB."])
+    expect is_saved("new", Map.of_pairs([(at(0, 0), holding([portal(1, 2, at(70, 0))]))]), "old")
+    expect is_saved("new", outskirts()) and read_file_bytes("new/r.2.0.region") is none
+  })
+}
+
+test "without --out, restore only reports" with scenarios {
+  with_backup(() => {
+    expect run_command("restore now then --area 1,-1 -1,1") == printed([
+      restore_report,
+      "Nothing was written. Add --out FOLDER to write the restored world.",
+    ])
+  })
+}
+
+test "restoring everything undoes a trim" with scenarios {
+  with_village(() => {
+    expect run_command("trim w -o small").exit_code == 0
+    expect run_command("restore small w --area -9,-9 9,9 -o new").exit_code == 0
+    expect is_saved("new", village())
+  })
+}
+
+test "restore says what it won't do" with scenarios {
+  with_backup(() => {
+    expect run_command("restore now then --area 5,5 6,6 -o new")
+      == refusal("the backup has no chunks in 5,5 to 6,6")
+    expect run_command("restore now then --area 0,0 0,0 -o then/new")
+      == refusal("then/new is inside then. Choose a folder elsewhere for --out")
+    expect run_command("restore now then --area 0,0 7 -o new").exit_code == 2
+
+    put("now", Map.of_pairs([(at(40, 40), holding([cart]))]))
+    expect run_command("restore now then --area 0,0 0,0 -o new")
+      == refusal("#3 is already at both -9,0 and 40,40, and this restore would replace neither")
+    expect read_file_bytes("new/r.0.0.region") is none
+  })
+}
+
 // ## Every command that writes
 
 table Writer | arguments: Str {
   trim       | "trim w -o new"
   trim_less  | "trim w -o new --margin 9"
   generate   | "generate -o new --radius 0 --days 1"
+  restore    | "restore w w --area 0,0 1,1 -o new"
 }
 
 test "whatever fails, the new folder is whole or missing" (writer: Writer) with scenarios {

@@ -1,5 +1,5 @@
 // A region is the square of chunks that share a file, in which each has a numbered slot.
-import ./geometry { Position }
+import ./geometry { Position, Rectangle }
 import ./world { World }
 
 const side = 32
@@ -27,6 +27,8 @@ pub fn slot_of(position: Position) -> Slot {
 pub fn Region.position_of(self, slot: Slot) -> Position {
   Position { x: @x * side + slot % side, z: @z * side + slot / side }
 }
+
+pub fn Region.bounds(self) -> Rectangle { Rectangle(@position_of(0), @position_of(slot_count - 1)) }
 
 // Whether two worlds have the same chunks in this region.
 pub fn Region.is_same_in(self, a: World, b: World) -> Bool {

@@ -1,12 +1,63 @@
 // Puts results into words.
+import ./aftermath { BrokenLink }
+import ./geometry { Position, Rectangle }
 import ./keep { Plan, Reason }
-import ./world { World }
+import ./unique_world { UniqueWorld }
+import ./world { Object, World }
 
 pub fn plan_summary(world: World, plan: Plan) -> Text {
   counts = Reason.all.map(
     reason => "{plan.count((_, each) => each == reason).with_commas()} {reason.description}"
   )
   "Keeping {plan.size.with_commas()} of {chunks(world.size)}: {counts.join(", ")}."
+}
+
+pub fn restore_summary(
+  present: World,
+  backup: World,
+  area: Rectangle,
+  merged: UniqueWorld,
+) -> Text {
+  restored = backup.count((position, _) => area.has(position))
+  var lines: List<Text> = ["Restoring {chunks(restored)} in {area}."]
+  unsaved = present.filter((position, _) => area.has(position) and not backup.has(position))
+  if not unsaved.is_empty() {
+    changed = unsaved.count((_, chunk) => chunk.is_changed()).with_commas()
+    lines.push(
+      "Not in the backup, so left alone: {chunks(unsaved.size)} ({changed} changed by a player)."
+    )
+  }
+
+  duplicates = merged.duplicates.map(
+    duplicate => "{describe(duplicate.object, duplicate.position)} is already at {duplicate.kept_at}"
+  )
+  lost = aftermath.lost_objects(present, merged.world)
+    .map(placed => describe(placed.object, placed.position))
+  broken_before = Set.of(aftermath.broken_links(present).map(link => link.source))
+  broken = aftermath.broken_links(merged.world)
+    .map(link => describe_broken(link, broken_before.has(link.source)))
+  lines.push(section("Objects left out, because they would be duplicated", duplicates))
+  lines.push(section("Objects removed with the chunks that are replaced", lost))
+  lines.push(section("Broken portals and other links", broken))
+  lines.join("\n")
+}
+
+fn section(title: Str, items: [Text]) -> Text {
+  if items.is_empty() {
+    "{title}: none"
+  } else {
+    "{title}: {items.size.with_commas()}\n  {items.join("\n  ")}"
+  }
+}
+
+fn describe(object: Object, position: Position) -> Text {
+  "{object.kind.name} #{object.id} at {position}"
+}
+
+fn describe_broken(broken: BrokenLink, was_broken: Bool) -> Text {
+  source = describe(broken.source.object, broken.source.position)
+  note = if was_broken { " (already broken)" } else { "" }
+  "{source} links to #{broken.link.id} at {broken.link.position}, but {broken.fault.description}{note}"
 }
 
 pub fn chunks(count: Int) -> Text { count.with_noun("chunk", "chunks") }
