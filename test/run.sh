@@ -18,6 +18,19 @@ expect_text() {
   grep -qF -- "$2" "$1" || { echo "expected '$2' in $1, but got: $(cat "$1")"; exit 1; }
 }
 
+expect_exit 0 "$PROGRAM" generate --out world
+expect_exit 0 "$PROGRAM" map world
+expect_text out 'Keeping 809 of 17,107 chunks'
+
+# A second trim finds nothing more to drop. Shells add these slashes when they complete a name.
+expect_exit 0 "$PROGRAM" trim world/ --out small/
+ln -s small latest
+expect_exit 0 "$PROGRAM" trim latest --out smaller
+diff -r small smaller
+
+expect_exit 1 "$PROGRAM" trim small --out latest/inside
+expect_text err 'is inside'
+
 expect_exit 1 "$PROGRAM" trim missing --out small
 expect_text err 'no such file or folder'
 
