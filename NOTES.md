@@ -16,3 +16,15 @@ The spec leaves these open. Each was settled in the way that loses less.
 5. A restore changes nothing outside its rectangle.
 6. A restore tells us of every broken portal, and of every object that it would have duplicated.
 7. Our world and our backups are never written to, and a copy appears whole or not at all.
+
+## Other rules
+- Only a changed chunk gets a margin. One that's visited or linked is kept alone.
+- A link keeps the chunk that it names, even if its object isn't there. A link to a missing chunk keeps nothing.
+- A damaged or misnamed region file, in a world or a backup, stops the command, since an unreadable chunk might be a home. So does one that's a symbolic link out of its folder.
+- A folder with no region files isn't a world. Other files in a world's folder aren't copied, and each gets a warning.
+- `--out` can't exist already or be inside an input, and its parent has to exist. A run that's killed may leave `.partial-tree-of-NAME` beside it, which the next run with that `--out` removes.
+- Stop the game first. If an input is seen to change before the copy is finished, nothing is written.
+- A trim that would keep nothing is refused, and so is a restore of an area where the backup has nothing.
+- If the backup's rectangle has an identity twice, the first one that's read is kept.
+- A portal is broken unless its partner links back to it. A restore reports broken links, marks those that were already broken, mends none, and still exits with 0.
+- A square of the text map that covers several chunks shows the first of changed, linked, margin and visited that it has. It looks dropped only if all of it is.
