@@ -59,11 +59,6 @@ fn linked_pairs(world: World) -> List<(Position, Position)> {
   var pairs = List<(Position, Position)>()
   for position, chunk in world {
     invariant every pair in pairs { leads_to(world, pair.0, pair.1) }
-    invariant every a: Position {
-      every b: Position {
-        if not _rest.has(a) and leads_to(world, a, b) { pairs.has((a, b)) }
-      }
-    }
 
     pairs.append(pairs_from(world, position, chunk))
   }

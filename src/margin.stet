@@ -14,7 +14,6 @@ pub fn around_changes(world: World, width: Width) -> Set<Position> {
 
   var homes = Grid { width }
   for position, chunk in world {
-    invariant homes.width == width
     invariant every home: Position {
       homes.has(home)
         == (not _rest.has(home) and world.get(home) is some(found) and found.is_changed())

@@ -89,6 +89,8 @@ fn staying_chunks(present: World, backup: World, area: Rectangle) -> UniqueWorld
     }
 
     if is_restored(position, backup, area) { continue }
+
+    // Only other chunks of the same world have been added, so a sound world has no clash here.
     prove if has_unique_ids(present) { unique_world.are_new(chunk.objects, staying.world) }
     staying.add(position, chunk)
     if staying.duplicates.first() is some(duplicate) { fail AlreadyDuplicated { duplicate } }

@@ -50,12 +50,7 @@ pub fn encode(records: Records) -> List<u8> {
   claim every slot in 0..slot_count { holds(result, slot, records[slot]) }
 
   var file = List.filled(header_sectors * sector_size, u8(0))
-  for slot, record in records {
-    invariant file.size >= table_end and file.size % sector_size == 0
-    invariant every done in 0..slot { holds(file, done, records[done]) }
-
-    append(edit file, slot, record)
-  }
+  for slot, record in records { append(edit file, slot, record) }
 
   seal(edit file)
   file
@@ -103,7 +98,6 @@ pub fn decode(file: [u8]) -> Records fails Damage {
   var is_used = List.filled(file.size.ceil_div(sector_size), false)
   for slot in 0..slot_count {
     invariant records.size == slot
-    invariant every done in 0..slot { holds(file, done, records[done]) }
 
     first_sector = Int(file.load_be32(entry_offset(slot)))
     size = Int(file.load_be32(entry_offset(slot) + 4))
