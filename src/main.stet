@@ -40,7 +40,7 @@ type Command =
 
 Command is cli.Cli
 
-type PlayerCount = Int where it >= 1
+type PlayerCount = Int where 1 <= it <= 4_294_967_295  // More than would fit in memory.
 
 data GenerateOptions {
   out: cli.File,  // the new folder for the world

@@ -61,7 +61,13 @@ test "a seed always gives the same world, which the other commands can read" wit
 
 test "generate refuses impossible numbers" with scenarios {
   with_village(() => {
-    option = each("--players 0", "--days -1", "--radius -1", "--radius 2147483648")
+    option = each(
+      "--players 0",
+      "--players 92337203685477580",
+      "--days -1",
+      "--radius -1",
+      "--radius 2147483648",
+    )
     expect run_command("generate -o a {option}").exit_code == 2
   })
 }
