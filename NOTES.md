@@ -7,6 +7,7 @@ The spec leaves these open. Each was settled in the way that loses less.
 - **What does a restore do with a chunk that the backup lacks?** Backups are usually trimmed, so a gap says little. The chunk stays as it is, and the report counts it. So a restore doesn't undo building on land that the backup lacks.
 - **Which copy of a duplicated object survives a restore?** The one in the present world, so that nothing outside the rectangle changes.
 - **What if the world already has duplicates that a restore wouldn't replace?** The restore is refused, and names a pair. It could only keep rule 4 by breaking rule 5.
+- **Is a portal with no link broken?** It's taken to be unlit, and isn't reported. Nor is one that links to itself. A portal that leads to either of those is reported.
 
 ## Rules that must always hold
 1. A chunk that one of us changed is never trimmed, and nor is the margin that we chose around it.
@@ -26,5 +27,5 @@ The spec leaves these open. Each was settled in the way that loses less.
 - Stop the game first. If an input is seen to change before the copy is finished, nothing is written.
 - A trim that would keep nothing is refused, and so is a restore of an area where the backup has nothing.
 - If the backup's rectangle has an identity twice, the first one that's read is kept.
-- A portal is broken unless its partner links back to it. A restore reports broken links, marks those that were already broken, mends none, and still exits with 0.
+- A linked portal is broken unless its partner links back to it. A restore reports broken links, marks those that were already broken, mends none, and still exits with 0.
 - A square of the text map that covers several chunks shows the first of changed, linked, margin and visited that it has. It looks dropped only if all of it is.

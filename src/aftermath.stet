@@ -1,7 +1,7 @@
 // Finds what a restore leaves broken, and what it removes.
 import ./geometry { Position }
-import ./unique_world { has_object_at }
-import ./world { Link, Object, World }
+import ./unique_world { has_object_at, has_unique_ids }
+import ./world { Id, Link, Object, World }
 
 pub data Placed { position: Position, object: Object }
 
@@ -23,7 +23,51 @@ pub fn broken_links(world: World) -> List<BrokenLink> {
     }
   }
 
+  // Nobody who steps through an unlisted portal is stranded.
+  claim every position, chunk in world {
+    every object in chunk.objects {
+      if is_one_way_portal(world, Placed { position, object }) {
+        any broken in result { broken.source == Placed { position, object } }
+      }
+    }
+  }
+
+  // There are no false alarms, as long as an identity names just one object.
+  claim every broken in result {
+    is_in(world, broken.source) and if has_unique_ids(world) { is_accurate(world, broken) }
+  }
+
   all_objects(world).filter_map(source => broken_link(world, source))
+}
+
+spec fn is_one_way_portal(world: World, source: Placed) -> Bool {
+  source.object.kind == :portal
+    and source.object.link is some(link)
+    and not has_way_back(world, link, source)
+}
+
+// Whether the object at the far end names both the identity and the chunk of the source.
+spec fn has_way_back(world: World, link: Link, source: Placed) -> Bool {
+  world.get(link.position) is some(chunk) and any partner in chunk.objects {
+    partner.id == link.id
+      and partner.link is some(back)
+      and back.id == source.object.id
+      and back.position == source.position
+  }
+}
+
+spec fn is_accurate(world: World, broken: BrokenLink) -> Bool {
+  link = broken.link
+  broken.source.object.link == link and match broken.fault {
+    :no_chunk => not world.has(link.position)
+    :no_object => world.has(link.position) and not has_object_at(world, link.position, link.id)
+    :one_way =>
+      has_object_at(world, link.position, link.id) and is_one_way_portal(world, broken.source)
+  }
+}
+
+spec fn is_in(world: World, placed: Placed) -> Bool {
+  world.get(placed.position) is some(chunk) and chunk.objects.has(placed.object)
 }
 
 // Returns none if the object has no link, or a sound one. Only a portal needs a link back.
@@ -42,11 +86,21 @@ fn broken_link(world: World, source: Placed) -> BrokenLink? {
 
 // The objects whose identities are no longer anywhere in the world.
 pub fn lost_objects(before: World, after: World) -> List<Placed> {
+  claim every placed: Placed {
+    result.has(placed) == (is_in(before, placed) and not has_id(after, placed.object.id))
+  }
+
   remaining = Set.of(all_objects(after).map(placed => placed.object.id))
+  prove every id in remaining { has_id(after, id) }
   all_objects(before).filter(placed => not remaining.has(placed.object.id))
 }
 
+spec fn has_id(world: World, id: Id) -> Bool {
+  any position, _ in world { has_object_at(world, position, id) }
+}
+
 fn all_objects(world: World) -> List<Placed> {
+  claim every placed in result { is_in(world, placed) }
   claim every position, chunk in world {
     every object in chunk.objects { result.has(Placed { position, object }) }
   }

@@ -15,6 +15,20 @@ test "a portal needs a partner that leads back to it" {
   expect faults(gate, [portal(2, 3, at(9, 9)), portal(3, 2, at(9, 9))]) == [:one_way]
 }
 
+test "a partner has to name both the portal and its chunk" {
+  (gate, partner) = (portal(1, 2, at(9, 9)), each(portal(2, 1, at(9, 9)), portal(2, 3, at(0, 0))))
+  expect faults(gate, [partner]) == [:one_way, :no_object]
+}
+
+test "a way back through some other portal doesn't count" {
+  far = [Object { id: 2, kind: :portal }, portal(3, 1, at(0, 0))]
+  expect faults(portal(1, 2, at(9, 9)), far) == [:one_way, :one_way]
+}
+
+test "a portal with no link, or a link to itself, isn't listed" {
+  expect faults(each(Object { id: 1, kind: :portal }, portal(1, 1, at(0, 0))), []).is_empty()
+}
+
 test "a pet needs only its bed" {
   pet = Object { id: 1, kind: :pet, link: Link { id: 2, position: at(9, 9) } }
   expect faults(pet, [Object { id: 2, kind: :bed }]).is_empty()
