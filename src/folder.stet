@@ -40,6 +40,8 @@ pub Error is Shown {
 
 // Checks every chunk. Any damage is a failure, since a chunk that can't be read might be a home.
 pub fn Folder.open(path: Path) -> Folder {
+  claim if succeeds { result.path == path }
+
   (files, other_names) = list(path)
   if files.is_empty() { fail error_at(path, :no_regions) }
 

@@ -27,6 +27,15 @@ claim never uses files except [
 
 claim before file_trees.save_tree_with(_, options, _) { not options.replace_target }
 
+// Every folder that a command has read is among the sources that `output.save` protects.
+claim never uses file_trees.save_tree_with except [output.save]
+
+claim before output.save(_, _, sources, _) {
+  every Folder.open(_) returned opened {
+    any source in sources { identical(source, opened) }
+  }
+}
+
 const default_margin = 4
 const default_min_visit = 5m
 

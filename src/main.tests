@@ -288,12 +288,44 @@ test "restore says what it won't do" with scenarios {
       == refusal("the backup has no chunks in 5,5 to 6,6")
     expect run_command("restore now then --area 0,0 0,0 -o then/new")
       == refusal("then/new is inside then. Choose a folder elsewhere for --out")
+    expect run_command("restore now then --area 0,0 0,0 -o now/new")
+      == refusal("now/new is inside now. Choose a folder elsewhere for --out")
     expect run_command("restore now then --area 0,0 7 -o new").exit_code == 2
 
     put("now", Map.of_pairs([(at(40, 40), holding([cart]))]))
     expect run_command("restore now then --area 0,0 0,0 -o new")
       == refusal("#3 is already at both -9,0 and 40,40, and this restore would replace neither")
     expect read_file_bytes("new/r.0.0.region") is none
+  })
+}
+
+test "a restore fails if the world or the backup changes before the copy is finished"
+    with scenarios {
+  with_backup(() => {
+    name = each("now", "then")
+    operation = each(1..=160)
+    input_files = count_region_files()
+    (outcome, copied) = sim.pause_at_file_operation(
+      operation,
+      1m,
+      () => run_command("restore now then --area -1,-1 1,1 -o new"),
+      _ => {
+        so_far = count_region_files() - input_files
+        put(name, Map.of_pairs([(at(500, 500), Chunk { player_changes: 1 })]))
+        so_far
+      },
+    )
+
+    if operation == 160 { expect copied is none }  // So no operation was left out.
+
+    // With one of its two files written, it has read both folders and has yet to look again.
+    if copied == 1 or outcome.exit_code != 0 {
+      expect outcome
+        == refusal("{name}: it changed while it was being read. Stop the game and try again")
+      expect count_region_files() == input_files + 1
+    } else if copied == 0 and name == "now" {
+      expect read_file_bytes("new/r.15.15.region") == read_file_bytes("now/r.15.15.region")
+    }
   })
 }
 

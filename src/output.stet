@@ -33,6 +33,19 @@ pub fn save<E>(
   sources: [read Folder],
   records_in: fn(Region) -> Records fails E,
 ) -> Int {
+  // Nothing is written inside a source.
+  claim before file_trees.save_tree_with(target, _, _) {
+    target == out and every source in sources { io.is_within(out, source.path) returned false }
+  }
+
+  // Each source is looked at again, after the last file is written and before the folder appears.
+  claim if succeeds {
+    every source in sources { Folder.check_unchanged(source) returned _ }
+  }
+
+  claim before file_trees.TreeWriter.add_file(_, _, _, _) { not Folder.check_unchanged called }
+  claim before Folder.check_unchanged(_) { not file_trees.save_tree_with returned _ }
+
   if io.exists(out) { fail Error.exists(out.display()) }
   for source in sources {
     if io.is_within(out, source.path) {
