@@ -2,9 +2,9 @@
 import io
 import ./geometry { Position }
 import ./record
-import ./region { Region, extension, slot_count }
+import ./region { Region, extension, slot_count, slot_of }
 import ./sectors { Records }
-import ./world { World }
+import ./world { Chunk, World }
 
 pub type Folder {
   pub readonly path: Path,
@@ -12,6 +12,7 @@ pub type Folder {
   pub readonly other_names: List<Text>,  // what the folder holds besides region files
   files: Map<Region, io.Stat>,
 }
+  claim every position, _ in @world { @files.has(Region.containing(position)) }
 
 pub data Error { path: Text, problem: Problem }
 
@@ -42,16 +43,51 @@ pub Error is Shown {
 pub fn Folder.open(path: Path) -> Folder {
   claim if succeeds { result.path == path }
 
+  // Every region file is read, and the world has exactly its chunks there.
+  claim if succeeds {
+    last io.list_names(path) returned names and every name in names {
+      if name.ends_with(extension) {
+        Region.from_file_name(name) is some(region) and was_found(path, region, result.world)
+      }
+    }
+  }
+
+  // No chunk comes from anywhere else.
+  claim if succeeds {
+    every position, _ in result.world { was_found(path, Region.containing(position), result.world) }
+  }
+
   (files, other_names) = list(path)
   if files.is_empty() { fail error_at(path, :no_regions) }
 
   var world = World()
   for region, _ in files {
+    invariant every position, _ in world {
+      files.has(Region.containing(position)) and not _rest.has(Region.containing(position))
+    }
+
+    invariant every done, _ in files { _rest.has(done) or was_found(path, done, world) }
+
     (_, chunks) = read_region(path, region)
-    for position, chunk in chunks { world[position] = chunk }
+    add_chunks(edit world, chunks)
   }
 
   Folder { path, world, other_names, files }
+}
+
+// Whether the region's file has been read, and had the chunks that the world has there.
+spec fn was_found(folder: Path, region: Region, world: World) -> Bool {
+  any read_region(from, which) returned found {
+    from == folder and which == region and are_records_of(world, region, found.0)
+  }
+}
+
+fn add_chunks(edit world: World, chunks: World) {
+  claim every position: Position {
+    world.get(position) == (chunks.get(position) else (old world).get(position))
+  }
+
+  for position, chunk in chunks { world[position] = chunk }
 }
 
 // The size of the region files, in bytes.
@@ -59,6 +95,11 @@ pub fn Folder.size(self) -> Int { @files.values().sum(stat => stat.size) }
 
 // Reads a region again, and checks that it still has the chunks that `world` says it has.
 pub fn Folder.records(self, region: Region) -> Records {
+  claim if succeeds { are_records_of(@world, region, result) }
+  claim if succeeds and @files.has(region) {
+    last read_region(@path, region) returned found and found.0 == result
+  }
+
   if not @files.has(region) { return List.filled(slot_count, List<u8>()) }
 
   (records, chunks) = read_region(@path, region)
@@ -73,9 +114,40 @@ pub fn Folder.check_unchanged(self) {
   if files != @files { fail error_at(@path, :changed) }
 }
 
+// Whether each slot has the record of the world's chunk there, or is empty if there's none.
+pub spec fn are_records_of(world: World, region: Region, records: Records) -> Bool {
+  every slot in 0..slot_count {
+    is_record_of(world.get(region.position_of(slot)), region.position_of(slot), records[slot])
+  }
+}
+
+pub spec fn is_record_of(chunk: Chunk?, position: Position, bytes: [u8]) -> Bool {
+  if bytes.is_empty() { return chunk is none }
+  record.decode(bytes) returns found and found.position == position and found.chunk == chunk
+}
+
 pub fn chunks_in(region: Region, records: Records) -> World fails Problem {
+  // No chunk is skipped or made up.
+  claim if succeeds { are_records_of(result, region, records) }
+  claim if succeeds {
+    every position, _ in result { Region.containing(position) == region }
+  }
+
+  // Sound records are never refused.
+  claim every world: World {
+    if are_records_of(world, region, records) { succeeds }
+  }
+
   var chunks = World()
   for slot, bytes in records {
+    invariant every position, _ in chunks {
+      Region.containing(position) == region and slot_of(position) < slot
+    }
+
+    invariant every done in 0..slot {
+      is_record_of(chunks.get(region.position_of(done)), region.position_of(done), records[done])
+    }
+
     if bytes.is_empty() { continue }
     position = region.position_of(slot)
     found = record.decode(bytes) catch damage { fail :bad_chunk(position, damage) }
@@ -87,14 +159,34 @@ pub fn chunks_in(region: Region, records: Records) -> World fails Problem {
 }
 
 fn read_region(folder: Path, region: Region) -> (Records, World) {
-  path: Path = "{folder}/{region.file_name()}"
+  claim if succeeds {
+    last io.read(path_of(folder, region), _) returned file
+      and every slot in 0..slot_count { sectors.holds(file, slot, result.0[slot]) }
+  }
+
+  claim if succeeds { are_records_of(result.1, region, result.0) }
+  claim if succeeds {
+    every position, _ in result.1 { Region.containing(position) == region }
+  }
+
+  path = path_of(folder, region)
   file = io.read(path)
   records = sectors.decode(file) catch damage { fail error_at(path, :bad_table(damage)) }
   chunks = chunks_in(region, records) catch problem { fail error_at(path, problem) }
   (records, chunks)
 }
 
+fn path_of(folder: Path, region: Region) -> Path { "{folder}/{region.file_name()}" }
+
 fn list(folder: Path) -> (Map<Region, io.Stat>, List<Text>) {
+  claim if succeeds {
+    last io.list_names(folder) returned names and every name in names {
+      if name.ends_with(extension) {
+        Region.from_file_name(name) is some(region) and result.0.has(region)
+      }
+    }
+  }
+
   var files = Map<Region, io.Stat>(), other_names = List<Text>()
   for name in io.list_names(folder) {
     if name.ends_with(extension) {

@@ -41,6 +41,15 @@ test "damage is refused, unless it's to padding" (offset: u16, byte: u8?) {
   expect sectors.encode(opened.records(Region { x: 0, z: 0 })) == files_of("w", one_chunk)[0].1
 }
 
+test "a damaged chunk is refused, and not skipped" {
+  put(one_chunk)
+  Fs.files["w/r.0.0.region"][17 * 512 + 16] ^= 1
+  expect Folder.open("w") fails Error {
+    problem: :bad_chunk(Position { x: 1, z: 2 }, :bad_checksum),
+    ..,
+  }
+}
+
 test "a chunk that changes after the folder is opened is noticed" {
   put(one_chunk)
   opened = Folder.open("w")
@@ -53,5 +62,12 @@ test "a new region is noticed" {
   opened = Folder.open("w")
   opened.check_unchanged()
   put(Map.of_pairs([(at(99, 99), Chunk {})]))
+  expect opened.check_unchanged() fails Error { problem: :changed, .. }
+}
+
+test "a region that's removed is noticed" {
+  put(one_chunk)
+  opened = Folder.open("w")
+  io.remove("w/r.0.0.region")
   expect opened.check_unchanged() fails Error { problem: :changed, .. }
 }

@@ -25,6 +25,8 @@ pub fn slot_of(position: Position) -> Slot {
 }
 
 pub fn Region.position_of(self, slot: Slot) -> Position {
+  claim Region.containing(result) == self
+
   Position { x: @x * side + slot % side, z: @z * side + slot / side }
 }
 
@@ -39,6 +41,8 @@ pub fn Region.file_name(self) -> Text { "r.{@x}.{@z}{extension}" }
 
 // Accepts only the spelling that `file_name` gives, so that two files can't claim one region.
 pub fn Region.from_file_name(name: Str) -> Region? {
+  claim if result is some(found) { found.file_name() == name }
+
   ["r", x, z, _] = name.split('.').list() else return none
   region = Region {
     x: try RegionCoordinate.of(try x.to_int()),
