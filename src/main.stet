@@ -25,6 +25,7 @@ claim never uses files except [
   file_trees.TreeWriter.add_file,
 ]
 
+claim never uses file_trees.TreeWriter.add_file except [output.add_region]
 claim before file_trees.save_tree_with(_, options, _) { not options.replace_target }
 
 // Every folder that a command has read is among the sources that `output.save` protects.

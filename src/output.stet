@@ -2,7 +2,7 @@
 import file_trees
 import io
 import system
-import ./folder { Folder }
+import ./folder { Folder, are_records_of }
 import ./region { Region }
 import ./sectors { Records }
 import ./world { World }
@@ -33,6 +33,12 @@ pub fn save<E>(
   sources: [read Folder],
   records_in: fn(Region) -> Records fails E,
 ) -> Int {
+  // What's written has exactly the world's chunks.
+  claim before add_region(_, region, records) { are_records_of(world, region, records) }
+  claim if succeeds {
+    any add_regions(_, saved, _) returned _ { identical(saved, world) }
+  }
+
   // Nothing is written inside a source.
   claim before file_trees.save_tree_with(target, _, _) {
     target == out and every source in sources { io.is_within(out, source.path) returned false }
@@ -43,7 +49,7 @@ pub fn save<E>(
     every source in sources { Folder.check_unchanged(source) returned _ }
   }
 
-  claim before file_trees.TreeWriter.add_file(_, _, _, _) { not Folder.check_unchanged called }
+  claim before add_region(_, _, _) { not Folder.check_unchanged called }
   claim before Folder.check_unchanged(_) { not file_trees.save_tree_with returned _ }
 
   if io.exists(out) { fail Error.exists(out.display()) }
@@ -53,25 +59,49 @@ pub fn save<E>(
     }
   }
 
-  var regions = Set<Region>(), size = 0
-  for position, _ in world { regions.add(Region.containing(position)) }
+  var size = 0
   file_trees.save_tree_with(out, options, (edit tree) => {
-    for region in regions {
-      records = records_in(region)
-      if not is_as_planned(region, records, world) { panic("a region isn't as it was planned") }
-      file = sectors.encode(records)
-      tree.add_file(region.file_name(), add => add(file))
-      size += file.size
-    }
-
+    size = add_regions(edit tree, world, records_in)
     for source in sources { source.check_unchanged() }
   })
 
   size
 }
 
+fn add_regions<E>(
+  edit tree: file_trees.TreeWriter,
+  world: World,
+  records_in: fn(Region) -> Records fails E,
+) -> Int {
+  // No region is left out.
+  claim if succeeds {
+    every position, _ in world { add_region(region: Region.containing(position)) returned _ }
+  }
+
+  var regions = Set<Region>(), size = 0
+  for position, _ in world { regions.add(Region.containing(position)) }
+  for region in regions {
+    invariant every done in regions { _rest.has(done) or add_region(region: done) returned _ }
+
+    records = records_in(region)
+    if not is_as_planned(region, records, world) { panic("a region isn't as it was planned") }
+    size += add_region(edit tree, region, records)
+  }
+
+  size
+}
+
+// The commands' claims about what they write are about the calls of this. Returns the file's size.
+fn add_region(edit tree: file_trees.TreeWriter, region: Region, records: Records) -> Size {
+  file = sectors.encode(records)
+  tree.add_file(region.file_name(), add => add(file))
+  file.size
+}
+
 // The rules are proved of a World, and this check carries them over to the bytes that are saved.
 fn is_as_planned(region: Region, records: Records, world: World) -> Bool {
+  claim result == are_records_of(world, region, records)
+
   chunks = folder.chunks_in(region, records) catch _ { return false }
   region.is_same_in(world, chunks)
 }
