@@ -2,7 +2,7 @@
 import io
 import ./geometry { Position }
 import ./record
-import ./region { Region, extension, slot_count, slot_of }
+import ./region { Region, Slot, extension, slot_count, slot_of }
 import ./sectors { Records }
 import ./world { Chunk, World }
 
@@ -105,6 +105,13 @@ pub fn Folder.records(self, region: Region) -> Records {
   (records, chunks) = read_region(@path, region)
   if not region.is_same_in(@world, chunks) { fail error_at(@path, :changed) }
   records
+}
+
+// Whether a call of `records` has given these bytes for the slot.
+pub spec fn Folder.gave(self, region: Region, slot: Slot, bytes: [u8]) -> Bool {
+  any Folder.records(source, which) returned records {
+    source.path == @path and which == region and records[slot] == bytes
+  }
 }
 
 // Notices a region that was added, removed or saved since the folder was opened. That covers those

@@ -4,7 +4,7 @@ import tasks
 import server/scenarios {
   CommandResult, check_all_or_nothing, check_concurrent, read_file_bytes, run_command, write_file,
 }
-import ./samples { at, files_of, holding, portal }
+import ./samples { at, files_holding, files_of, holding, portal, saved_chunks }
 import ./world { Chunk, Object, World }
 
 // A home, its garden, a lookout, and the far end of its portal.
@@ -262,6 +262,31 @@ test "restore brings back the old terrain, and reports duplicates and broken por
       == printed([restore_report, "Wrote new: 19.0 KiB."])
     expect is_saved("new", Map.of_pairs([(at(0, 0), holding([portal(1, 2, at(70, 0))]))]), "old")
     expect is_saved("new", outskirts()) and read_file_bytes("new/r.2.0.region") is none
+  })
+}
+
+test "a rectangle that cuts through regions leaves the bytes around it alone" with scenarios {
+  with_village(() => {
+    var field = World()
+    for x in -2..=1 {
+      for z in -2..=1 { field[at(x, z)] = Chunk {} }
+    }
+
+    // The two worlds differ only in terrain, which the check before saving doesn't see.
+    put("now", field, "new")
+    put("then", field, "old")
+    (west, east) = each((-1, -1), (-1, 0), (0, 0))
+    (north, south) = each((-1, -1), (-1, 0), (0, 0))
+    expect run_command("restore now then --area {west},{south} {east},{north} -o new").exit_code
+      == 0
+
+    var expected = saved_chunks(field, "new")
+    for position, bytes in saved_chunks(field, "old") {
+      if west <= position.x <= east and north <= position.z <= south { expected[position] = bytes }
+    }
+
+    for (path, bytes) in files_holding("new", expected) { expect read_file_bytes(path) == bytes }
+    expect is_saved("now", field, "new") and is_saved("then", field, "old")
   })
 }
 

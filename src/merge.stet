@@ -35,11 +35,7 @@ pub fn merge(present: World, backup: World, area: Rectangle) -> UniqueWorld
   }
 
   // Nothing else changes.
-  claim if succeeds {
-    every position: Position {
-      is_restored(position, backup, area) or result.world.get(position) == present.get(position)
-    }
-  }
+  claim if succeeds { leaves_rest_alone(present, backup, area, result.world) }
 
   // A sound world can be restored from any backup.
   claim if has_unique_ids(present) { succeeds }
@@ -60,6 +56,17 @@ pub fn merge(present: World, backup: World, area: Rectangle) -> UniqueWorld
   }
 
   merged
+}
+
+pub spec fn leaves_rest_alone(
+  present: World,
+  backup: World,
+  area: Rectangle,
+  merged: World,
+) -> Bool {
+  every position: Position {
+    is_restored(position, backup, area) or merged.get(position) == present.get(position)
+  }
 }
 
 spec fn staying_chunk(

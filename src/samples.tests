@@ -44,13 +44,26 @@ fn small_object(small: SmallObject) -> Object {
   Object { id: u64(small.id), kind: small.kind, link }
 }
 
-// The files of a world in which every chunk has the same terrain.
+pub type SavedChunks = Map<Position, List<u8>>
+
+// Each chunk's terrain includes its position, so that one can't pass for another's.
+pub fn saved_chunks(world: World, terrain: Str) -> SavedChunks {
+  Map.of_pairs(world.map((position, chunk) => {
+    blocks = "{terrain} at {position}"
+    (position, record.encode(Record { position, chunk, terrain: blocks }))
+  }))
+}
+
 pub fn files_of(folder: Str, world: World, terrain: Str = "rock") -> List<(Text, List<u8>)> {
+  files_holding(folder, saved_chunks(world, terrain))
+}
+
+pub fn files_holding(folder: Str, chunks: SavedChunks) -> List<(Text, List<u8>)> {
   var regions = Map<Region, List<List<u8>>>()
-  for position, chunk in world {
+  for position, bytes in chunks {
     edit records =
       regions.get_or_insert(Region.containing(position), List.filled(slot_count, List<u8>()))
-    records[slot_of(position)] = record.encode(Record { position, chunk, terrain })
+    records[slot_of(position)] = bytes
   }
 
   regions.map((region, records) => ("{folder}/{region.file_name()}", sectors.encode(records)))
