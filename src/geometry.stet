@@ -34,6 +34,12 @@ pub Rectangle is Shown {
 
 // Takes any two opposite corners.
 pub fn Rectangle.new(a: Position, b: Position) -> Rectangle {
+  claim every position: Position {
+    result.has(position)
+      == ((a.x <= position.x <= b.x or b.x <= position.x <= a.x)
+        and (a.z <= position.z <= b.z or b.z <= position.z <= a.z))
+  }
+
   Rectangle { low: a, high: a }.stretched_to(b)
 }
 

@@ -9,6 +9,7 @@ import ./geometry { Position, Rectangle }
 import ./history
 import ./keep { Policy }
 import ./landscape { Landscape }
+import ./links
 import ./margin
 import ./merge
 import ./output
@@ -17,6 +18,8 @@ import ./restore
 import ./text_map
 import ./trim
 import ./svg_map
+import ./unique_world { has_unique_ids }
+import ./world { World }
 
 // Nothing is ever written, except as a new folder.
 claim never uses files except [
@@ -148,6 +151,12 @@ fn run_map(path: Path, options: MapOptions) {
 }
 
 fn run_trim(path: Path, options: TrimOptions) {
+  claim before output.save(_, kept, _, _) {
+    last Folder.open(path) returned source and loses_nothing_wanted(source.world, kept, options)
+  }
+
+  claim if succeeds { trim.save returned _ }
+
   source = open_to_copy(path)
   plan = keep.plan(source.world, Policy { margin: options.margin, min_visit: options.min_visit })
   if plan.is_empty() { fail Refusal.nothing_to_keep }
@@ -159,8 +168,28 @@ fn run_trim(path: Path, options: TrimOptions) {
   )
 }
 
+// The rules of a trim, in terms of what was read, what's saved and what the user asked for.
+spec fn loses_nothing_wanted(world: World, kept: World, options: TrimOptions) -> Bool {
+  every position, chunk in world {
+    is_wanted = margin.is_near_change(world, position, options.margin)
+      or Duration.from_seconds(chunk.visit_seconds) >= options.min_visit
+      or any other, _ in kept { links.are_linked(world, other, position) }
+    if chunk.player_changes > 0 or is_wanted { kept.get(position) == chunk }
+  }
+}
+
 fn run_restore(world_path: Path, backup_path: Path, options: RestoreOptions) {
   claim if options.out is none { file_trees.save_tree_with never called }
+  claim if succeeds and options.out is not none { restore.save returned _ }
+  claim before output.save(_, saved, _, _) { has_unique_ids(saved) }
+
+  // The world, the backup and the rectangle are the ones that the user named.
+  claim before restore.save(present, backup, area, merged, _) {
+    present.path == world_path
+      and backup.path == backup_path
+      and area == Rectangle(options.area.0, options.area.1)
+      and merge.leaves_rest_alone(present.world, backup.world, area, merged)
+  }
 
   present = open_to_copy(world_path)
   backup = Folder.open(backup_path)

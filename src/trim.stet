@@ -7,6 +7,17 @@ import ./sectors { Records }
 
 // Returns the size of the copy, in bytes.
 pub fn save(source: Folder, plan: Plan, out: Path) -> Int {
+  // A kept chunk is written with the bytes that were read, and a dropped one isn't written.
+  claim before output.add_region(_, region, records) {
+    every slot in 0..slot_count {
+      if plan.has(region.position_of(slot)) {
+        source.gave(region, slot, records[slot])
+      } else {
+        records[slot].is_empty()
+      }
+    }
+  }
+
   kept = source.world.filter((position, _) => plan.has(position))
   output.save(out, kept, [source], region => kept_records(region, source.records(region), plan))
 }
