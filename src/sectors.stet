@@ -20,9 +20,9 @@ pub table Damage | message: Str {
   overlap        | "its sector table gives one sector to two chunks"
 }
 
-// Reading a file that was written here gives back each record, byte for byte.
+// A file that was written here is accepted, and gives back each record, byte for byte.
 pub proof fn reads_back(records: Records, slot: Slot) {
-  claim if decode(encode(records)) returns found { found[slot] == records[slot] }
+  claim if encode(records) returns file { decode(file)[slot] == records[slot] }
 }
 
 // Whether the slot's entry in the table points to exactly these bytes.
@@ -34,6 +34,48 @@ pub spec fn holds(file: [u8], slot: Int, record: [u8]) -> Bool {
   size == record.size
     and (size == 0
       or (table_end <= start and start + size <= file.size and file[start..start + size] == record))
+}
+
+pub spec fn is_sound(file: [u8]) -> Bool {
+  file.size >= table_end
+    and file.starts_with(magic)
+    and number_at(file, checksum_offset) == crc.crc32_of(0, file[table_offset..table_end])
+    and are_apart(file, slot_count)
+}
+
+// Whether the records of the first few slots lie after the header, each in sectors of its own.
+spec fn are_apart(file: [u8], count: Int) -> Bool {
+  require file.size >= table_end, count <= slot_count
+
+  every slot in 0..count {
+    (start, end) = extent(file, slot)
+    (start == end or (header_sectors * sector_size <= start and end <= file.size))
+      and every sector: Int {
+        if occupies(file, slot, sector) { not is_taken(file, slot, sector) }
+      }
+  }
+}
+
+spec fn is_taken(file: [u8], count: Int, sector: Int) -> Bool {
+  require file.size >= table_end, count <= slot_count
+
+  any slot in 0..count { occupies(file, slot, sector) }
+}
+
+spec fn occupies(file: [u8], slot: Int, sector: Int) -> Bool {
+  require file.size >= table_end, 0 <= slot < slot_count
+
+  (start, end) = extent(file, slot)
+  start <= sector * sector_size < end
+}
+
+// The offsets at which the table says that a slot's record starts and ends.
+spec fn extent(file: [u8], slot: Int) -> (Int, Int) {
+  require file.size >= table_end, 0 <= slot < slot_count
+
+  entry = table_offset + slot * entry_size
+  start = number_at(file, entry) * sector_size
+  (start, start + number_at(file, entry + 4))
 }
 
 spec fn number_at(file: [u8], offset: Int) -> Int {
@@ -48,9 +90,14 @@ spec fn number_at(file: [u8], offset: Int) -> Int {
 // Writes the records one after another, with no free sectors.
 pub fn encode(records: Records) -> List<u8> {
   claim every slot in 0..slot_count { holds(result, slot, records[slot]) }
+  claim is_sound(result)
 
   var file = List.filled(header_sectors * sector_size, u8(0))
-  for slot, record in records { append(edit file, slot, record) }
+  for slot, record in records {
+    invariant file.size >= table_end and are_apart(file, slot)
+
+    append(edit file, slot, record)
+  }
 
   seal(edit file)
   file
@@ -59,6 +106,7 @@ pub fn encode(records: Records) -> List<u8> {
 fn append(edit file: List<u8>, slot: Slot, record: [u8]) {
   require file.size >= table_end, file.size % sector_size == 0
   claim file.size >= table_end and file.size % sector_size == 0
+  claim if are_apart(old file, slot) { are_apart(file, slot + 1) }
   claim holds(file, slot, record)
   claim every other in 0..slot {
     every earlier: List<u8> {
@@ -71,10 +119,13 @@ fn append(edit file: List<u8>, slot: Slot, record: [u8]) {
   file.store_be32(entry_offset(slot) + 4, u32(record.size))
   file.extend(record)
   file.grow_to(file.size.round_up(sector_size), 0)
+  prove every other in 0..slot { extent(file, other) == extent(old file, other) }
+  prove extent(file, slot) == (first_sector * sector_size, first_sector * sector_size + record.size)
 }
 
 fn seal(edit file: List<u8>) {
   require file.size >= table_end
+  claim if are_apart(old file, slot_count) { is_sound(file) }
   claim every slot in 0..slot_count {
     every record: List<u8> {
       if holds(old file, slot, record) { holds(file, slot, record) }
@@ -83,10 +134,13 @@ fn seal(edit file: List<u8>) {
 
   file[..checksum_offset].copy_from(magic)
   file.store_be32(checksum_offset, table_checksum(file))
+  prove file[table_offset..table_end] == (old file)[table_offset..table_end]
+  prove every slot in 0..slot_count { extent(file, slot) == extent(old file, slot) }
 }
 
 pub fn decode(file: [u8]) -> Records fails Damage {
   claim never panics
+  claim succeeds == is_sound(file)
   claim if succeeds {
     every slot in 0..slot_count { holds(file, slot, result[slot]) }
   }
@@ -98,9 +152,12 @@ pub fn decode(file: [u8]) -> Records fails Damage {
   var is_used = List.filled(file.size.ceil_div(sector_size), false)
   for slot in 0..slot_count {
     invariant records.size == slot
+    invariant are_apart(file, slot)
+    invariant every sector in 0..is_used.size { is_used[sector] == is_taken(file, slot, sector) }
 
     first_sector = Int(file.load_be32(entry_offset(slot)))
     size = Int(file.load_be32(entry_offset(slot) + 4))
+    prove extent(file, slot) == (first_sector * sector_size, first_sector * sector_size + size)
     if size == 0 {
       records.push([])
       continue
