@@ -5,7 +5,7 @@ import server/scenarios {
   CommandResult, check_all_or_nothing, check_concurrent, read_file_bytes, run_command, write_file,
 }
 import ./samples { at, files_holding, files_of, holding, portal, saved_chunks }
-import ./world { Chunk, Object, World }
+import ./world { Chunk, Link, Object, World }
 
 // A home, its garden, a lookout, and the far end of its portal.
 fn worth_keeping() -> World {
@@ -351,6 +351,89 @@ test "a restore fails if the world or the backup changes before the copy is fini
     } else if copied == 0 and name == "now" {
       expect read_file_bytes("new/r.15.15.region") == read_file_bytes("now/r.15.15.region")
     }
+  })
+}
+
+// ## restore, against a plain model
+
+// With so few spots and identities, links often find a partner, or only just miss one. The spots
+// are a row that crosses two regions, and are read from west to east.
+type Spot = Int where -2 <= it <= 1
+type TinyId = u8 where 1 <= it <= 4
+data Item { spot: Spot, is_portal: Bool, link: (TinyId, Spot)? }
+type Items = List<(TinyId, Item)>
+
+fn row_of(spots: [Spot], items: Items) -> World {
+  var world = Map.of(spots, spot => (at(spot, 0), Chunk {}))
+  for (id, item) in items {
+    link = item.link.map(((target, spot)) => Link { id: target, position: at(spot, 0) })
+    object = Object { id, kind: if item.is_portal { :portal } else { :pet }, link }
+    world.get_or_insert(at(item.spot, 0), Chunk {}).objects.push(object)
+  }
+
+  world
+}
+
+fn item_line(id: TinyId, item: Item) -> Text {
+  "  {if item.is_portal { "portal" } else { "pet" }} #{id} at {item.spot},0"
+}
+
+fn broken_line(items: Items, id: TinyId, item: Item) -> Text? {
+  (target, spot) = try item.link
+  found = items.filter(((other_id, other)) => other_id == target and other.spot == spot)
+  if found.any(((_, other)) => not item.is_portal or other.link == (id, item.spot)) { return none }
+  fault = if found.is_empty() { "that object isn't there" } else { "that doesn't lead back" }
+  "{item_line(id, item)} links to #{target} at {spot},0, but {fault}"
+}
+
+// Returns the items that are left, and the report's lines about items.
+fn slow_restore(now: Items, then: Items, restored: [Spot]) -> (Items, List<Text>) {
+  var left = now.filter(((_, item)) => not restored.has(item.spot)), lines = List<Text>()
+  for (id, item) in then.sorted_by(((_, each)) => each.spot) {
+    if not restored.has(item.spot) { continue }
+    if left.first_where(((other_id, _)) => other_id == id) is some((_, other)) {
+      lines.push("{item_line(id, item)} is already at {other.spot},0")
+    } else {
+      left.push((id, item))
+    }
+  }
+
+  for (id, item) in now {
+    if left.all(((other_id, _)) => other_id != id) { lines.push(item_line(id, item)) }
+  }
+
+  for (id, item) in left {
+    line = broken_line(left, id, item) else continue
+    was_broken = now.has((id, item)) and broken_line(now, id, item) is not none
+    lines.push(if was_broken { "{line} (already broken)" } else { line })
+  }
+
+  (left, lines)
+}
+
+test "a restore's files and report match a plain model" (
+  now: Map<TinyId, Item>,
+  then: Items,
+  a: Spot,
+  b: Spot,
+) with scenarios {
+  spots: List<Spot> = [-2, -1, 0, 1]
+  restored = spots.filter(spot => min(a, b) <= spot <= max(a, b))
+  present: Items = now.map((id, item) => (id, item))
+  (left, lines) = slow_restore(present, then, restored)
+  var expected = saved_chunks(row_of(spots, left), "new")
+  for position, bytes in saved_chunks(row_of(spots, left), "old") {
+    if restored.has(position.x) { expected[position] = bytes }
+  }
+
+  with_village(() => {
+    put("now", row_of(spots, present), "new")
+    put("then", row_of(spots, then), "old")
+    outcome = run_command("restore now then --area {a},0 {b},0 -o new")
+    expect outcome.exit_code == 0
+    listed = outcome.stdout.lines().filter(line => line.starts_with("  "))
+    expect listed.sorted().join("\n") == lines.sorted().join("\n")
+    for (path, bytes) in files_holding("new", expected) { expect read_file_bytes(path) == bytes }
   })
 }
 
