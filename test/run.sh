@@ -31,6 +31,21 @@ diff -r small smaller
 expect_exit 1 "$PROGRAM" trim small --out latest/inside
 expect_text err 'is inside'
 
+expect_exit 1 "$PROGRAM" restore small world --area 0,0 1,1 --out latest/inside
+expect_text err 'is inside small'
+
+# A link to a name that's still free can't lead a copy into the world either.
+ln -s small/inside dangling
+expect_exit 1 "$PROGRAM" trim small --out dangling
+expect_text err 'already exists'
+diff -r small smaller
+
+mkdir linked
+ln -s ../world/r.0.0.region linked/
+expect_exit 1 "$PROGRAM" trim linked --out copy
+expect_text err 'linked/r.0.0.region'
+[ ! -e copy ]
+
 expect_exit 1 "$PROGRAM" trim missing --out small
 expect_text err 'no such file or folder'
 
