@@ -150,6 +150,25 @@ test "a wider margin or a shorter visit keeps more" with scenarios {
   })
 }
 
+test "the default margin is four chunks" with scenarios {
+  with_village(() => {
+    near = Map.of_pairs([(at(0, 0), Chunk { player_changes: 1 }), (at(4, 4), Chunk {})])
+    put("farm", near)
+    put("farm", Map.of_pairs([(at(-5, 0), Chunk {})]))
+    expect run_command("trim farm -o small").exit_code == 0
+    expect is_saved("small", near) and read_file_bytes("small/r.-1.0.region") is none
+  })
+}
+
+test "the map agrees with a trim that has the same options" with scenarios {
+  with_village(() => {
+    option = each("--margin 0", "--margin 6", "--min-visit 299s", "--min-visit 1h")
+    promised = run_command("map w {option}").stdout.lines().last()
+    expect promised != summary
+    expect run_command("trim w -o small {option}").stdout.lines()[0] == promised
+  })
+}
+
 test "trim says what it won't do" with scenarios {
   with_village(() => {
     expect run_command("trim x -o small") == refusal("x: no such file or folder")

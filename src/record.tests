@@ -23,6 +23,16 @@ test "the format, worked by hand" {
   expect sample() == concat([body, crc.crc32(0, body).be_bytes()])
 }
 
+test "biomes and kinds have the numbers that FORMAT.md gives them" {
+  for code, name in ["ocean", "beach", "plains", "forest", "desert", "mountains", "snow"] {
+    expect decode(resealed((edit body) => body[8] = u8(code))).chunk.biome.name == name
+  }
+
+  for code, name in ["bed", "chest", "portal", "pet", "cart"] {
+    expect decode(resealed((edit body) => body[33] = u8(code))).chunk.objects[0].kind.name == name
+  }
+}
+
 test "decoding undoes encoding" (position: Position, chunk: Chunk, terrain: List<u8>) {
   record = Record { position, chunk, terrain }
   expect decode(encode(record)) == record
