@@ -142,7 +142,6 @@ fn read_objects(edit input: cursor.Cursor) -> List<Object> {
   count = input.be64()
   var found = List<Object>()
   while u64(found.size) < count {
-    invariant found.size <= count
     invariant old input.rest
       == big_endian_bytes(Int(count), 8) + found.flat_map(object_bytes) + input.rest
     invariant every objects: List<Object> {

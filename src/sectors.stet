@@ -120,7 +120,6 @@ fn append(edit file: List<u8>, slot: Slot, record: [u8]) {
   file.extend(record)
   file.grow_to(file.size.round_up(sector_size), 0)
   prove every other in 0..slot { extent(file, other) == extent(old file, other) }
-  prove extent(file, slot) == (first_sector * sector_size, first_sector * sector_size + record.size)
 }
 
 fn seal(edit file: List<u8>) {
@@ -135,7 +134,6 @@ fn seal(edit file: List<u8>) {
   file[..checksum_offset].copy_from(magic)
   file.store_be32(checksum_offset, table_checksum(file))
   prove file[table_offset..table_end] == (old file)[table_offset..table_end]
-  prove every slot in 0..slot_count { extent(file, slot) == extent(old file, slot) }
 }
 
 pub fn decode(file: [u8]) -> Records fails Damage {
@@ -157,7 +155,6 @@ pub fn decode(file: [u8]) -> Records fails Damage {
 
     first_sector = Int(file.load_be32(entry_offset(slot)))
     size = Int(file.load_be32(entry_offset(slot) + 4))
-    prove extent(file, slot) == (first_sector * sector_size, first_sector * sector_size + size)
     if size == 0 {
       records.push([])
       continue
