@@ -188,6 +188,7 @@ fn run_restore(world_path: Path, backup_path: Path, options: RestoreOptions) {
     present.path == world_path
       and backup.path == backup_path
       and area == Rectangle(options.area.0, options.area.1)
+      and merged == merge.merge(present.world, backup.world, area).world
       and merge.leaves_rest_alone(present.world, backup.world, area, merged)
   }
 
