@@ -24,15 +24,34 @@ Positions are a chunk's X,Z, and an area includes both corners. Each command has
 Terrain is held in memory one region at a time. Trimming a 5 GiB world of 2.3 million chunks took about 200 MB, and under 3 seconds with its files in the disk cache.
 
 ## What's proved
-Of the decisions about what to keep and restore:
-- Every changed chunk, every chunk in its margin and every chunk that was visited long enough is kept. If a link joins two chunks, both are kept or neither is.
-- A restored world never has two objects with the same identity. Chunks outside the area are as they were. A restored chunk has the backup's objects and no others, apart from those that are listed as duplicates, whose identities are still in the world.
-- Every link whose object isn't where it points is found.
+The proofs start at the names and bytes that are read from a folder. They stop at the records that are handed to `output.add_region`, whose three lines encode them and write the file. They don't say that a command succeeds.
 
-Of the files:
-- When a region file is read, trimmed and written, each kept chunk has the same bytes, and each dropped one is gone.
-- The program writes files only through a library call that makes a new folder, and never asks it to replace one.
+**Reading and writing**
+- A world that opens has exactly the chunks that are in its folder's `.region` files. None is skipped or made up.
+- A record is accepted just when it's the encoding of a chunk, and reads back as that chunk and its terrain.
+- A sector table is accepted just when its header and checksum are right, and its records lie in the file without sharing a sector. Any file that the tool encodes has such a table, and gives back each record byte for byte.
 
-**Checked on every run:** each region's chunks are decoded just before they're saved, and compared with what was decided.
+**Trimming**
+- The copy has every changed chunk, every chunk within `--margin` of one, and every chunk that was visited for `--min-visit`. If a link joins two chunks, it has both or neither.
+- A kept chunk has the bytes that were read, and a dropped one is gone.
 
-**Only tested:** encoding and decoding a chunk, finding a folder's chunks, accepting sound files and refusing damaged ones, that no more is kept than the rules call for, that a restore copies the right terrain, finding one-way portals and removed objects, the commands' handling of options, the reports, the maps and the generator. Simulations test that a new folder is whole or missing after a kill, a power cut or a disk failure, and that a world that changes during a trim is noticed.
+**Restoring**
+- The copy never has two objects with the same identity.
+- A chunk that's outside the area, or that the backup lacks, has the bytes that were read from the world.
+- A restored chunk has the backup's terrain. It has the backup's objects and no others, apart from those that are listed as duplicates, whose identities are still in the world.
+- The search for broken links finds each one whose object isn't where it points, and each portal whose partner doesn't link back to both its identity and its chunk. In a world without duplicates, it finds no others.
+- The search for removed objects finds exactly those whose identities are gone.
+
+**Saving**
+- The program writes files only through a library call that makes a new folder, and never asks it to replace one. A restore without `--out` writes nothing.
+- Every folder that a command has opened is checked twice: before anything is written, that `--out` isn't inside it, and between writing the last file and finishing the copy, that it hasn't changed. Whether those two checks give the right answers is only tested.
+
+## What's checked on every run
+Each region's chunks are decoded just before they're saved, and compared with what was decided. It's proved that no region skips this check. It doesn't look at terrain, which the proofs above cover.
+
+## What's only tested
+- That the encodings and the files' names are FORMAT.md's, by examples worked by hand and a separate reader in Python.
+- That the commands succeed on sound worlds, and that each encoded region reaches the right file.
+- That a trim keeps no more than the rules call for, and that a restore's report prints what the searches find, against plain models. The restore's model also tests which duplicate survives, and the order of a restored chunk's objects.
+- Parsing the command line, the messages, the maps and the generator.
+- By simulation, that a new folder is whole or missing after a kill, a power cut or a disk failure, and that an input that changes during a trim or a restore is noticed. A change that keeps a file's size and modification time can be missed.
