@@ -209,7 +209,7 @@ test "a home that's built during a trim is kept, or else the trim fails" with sc
       _ => {
         _ = tasks.sleep(1s)
         put("w", hut)
-        count_region_files() < 5  // The world has three, and the finished copy has two.
+        region_files().size < 5  // The world has three, and the finished copy has two.
       },
     )
 
@@ -217,18 +217,18 @@ test "a home that's built during a trim is kept, or else the trim fails" with sc
     if outcome.exit_code != 0 {
       expect outcome
         == refusal("w: it changed while it was being read. Stop the game and try again")
-      expect count_region_files() == 3
+      expect region_files().size == 3
     } else if was_in_time == true {
       expect is_saved("small", hut)
     }
   })
 }
 
-fn count_region_files() -> Int {
-  var count = 0
+fn region_files() -> Map<Text, List<u8>> {
+  var files = Map<Text, List<u8>>()
   scenarios.main_host()
-    .edit_disk(disk => count = disk.files.count((name, _) => name.ends_with(".region")))
-  count
+    .edit_disk(disk => files = disk.files.filter((name, _) => name.ends_with(".region")))
+  files
 }
 
 // ## restore
@@ -348,13 +348,13 @@ test "a restore fails if the world or the backup changes before the copy is fini
   with_backup(() => {
     name = each("now", "then")
     operation = each(1..=160)
-    input_files = count_region_files()
+    input_files = region_files().size
     (outcome, copied) = sim.pause_at_file_operation(
       operation,
       1m,
       () => run_command("restore now then --area -1,-1 1,1 -o new"),
       _ => {
-        so_far = count_region_files() - input_files
+        so_far = region_files().size - input_files
         put(name, Map.of_pairs([(at(500, 500), Chunk { player_changes: 1 })]))
         so_far
       },
@@ -366,7 +366,7 @@ test "a restore fails if the world or the backup changes before the copy is fini
     if copied == 1 or outcome.exit_code != 0 {
       expect outcome
         == refusal("{name}: it changed while it was being read. Stop the game and try again")
-      expect count_region_files() == input_files + 1
+      expect region_files().size == input_files + 1
     } else if copied == 0 and name == "now" {
       expect read_file_bytes("new/r.15.15.region") == read_file_bytes("now/r.15.15.region")
     }
@@ -472,4 +472,27 @@ test "whatever fails, the new folder is whole or missing" (writer: Writer) with 
 test "two commands with one --out act as if one ran after the other" (first: Writer, second: Writer)
     with scenarios {
   with_village(() => check_concurrent(first.arguments, second.arguments, busy: ["busy"]))
+}
+
+// ## What a killed run leaves behind
+
+// Kills a trim to `new`. Returns the folder of its unfinished copy, if that has a region file.
+fn kill_trim_at(operation: Int) -> Text? {
+  _ = sim.pause_at_file_operation(
+    operation,
+    1m,
+    () => run_command("trim w -o new"),
+    caller => sim.kill(caller),
+  )
+  file = try region_files().keys().first_where(name => name.starts_with(".partial-tree-of-new/"))
+  file.cut_last('/').0
+}
+
+test "a trim doesn't remove an unfinished copy that it's given as the world" with scenarios {
+  with_village(() => {
+    unfinished = kill_trim_at(each(1..=120)) else return
+    before = region_files()
+    _ = run_command("trim {unfinished} -o new")
+    expect before.keys().filter(name => read_file_bytes(name) != before[name]) == []
+  })
 }
