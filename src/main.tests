@@ -1,4 +1,5 @@
 // These tests run the real main on a simulated machine.
+import file_details
 import sim
 import tasks
 import server/scenarios {
@@ -225,10 +226,7 @@ test "a home that's built during a trim is kept, or else the trim fails" with sc
 }
 
 fn region_files() -> Map<Text, List<u8>> {
-  var files = Map<Text, List<u8>>()
-  scenarios.main_host()
-    .edit_disk(disk => files = disk.files.filter((name, _) => name.ends_with(".region")))
-  files
+  scenarios.main_host().edit_disk(disk => disk.files.filter((name, _) => name.ends_with(".region")))
 }
 
 // ## restore
@@ -493,6 +491,28 @@ test "a trim doesn't remove an unfinished copy that it's given as the world" wit
     unfinished = kill_trim_at(each(1..=120)) else return
     before = region_files()
     _ = run_command("trim {unfinished} -o new")
+    expect before.keys().filter(name => read_file_bytes(name) != before[name]) == []
+  })
+}
+
+test "no command harms its input, whatever a killed run left and however it's named"
+    with scenarios {
+  with_village(() => {
+    operation = each(1..=120)
+    unfinished = kill_trim_at(operation) else return
+    expect operation < 120  // So no operation was left out.
+
+    scenarios.main_host()
+      .run_function(() => file_details.make_symlink(system.any_path(unfinished), "shortcut"))
+    input = each("shortcut", "w/../{unfinished}/", unfinished)
+    before = region_files()
+    _ = run_command(
+      each(
+        "trim {input} -o new",
+        "restore {input} w --area -9,-9 9,9 -o new",
+        "restore w {input} --area -9,-9 9,9 -o new",
+      )
+    )
     expect before.keys().filter(name => read_file_bytes(name) != before[name]) == []
   })
 }
