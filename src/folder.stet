@@ -1,4 +1,5 @@
 // Reads a world's folder, one region at a time.
+import file_trees
 import io
 import ./geometry { Position }
 import ./record
@@ -17,6 +18,7 @@ pub type Folder {
 pub data Error { path: Text, problem: Problem }
 
 pub type Problem =
+  | unfinished
   | no_regions
   | bad_name
   | bad_table(sectors.Damage)
@@ -27,6 +29,7 @@ pub type Problem =
 pub Error is Shown {
   fn text(self) -> Text {
     message: Text = match @problem {
+      :unfinished => "it's an unfinished copy. To use it anyway, move it somewhere else first"
       :no_regions => "there are no region files here"
       :bad_name => "a region file has to be named r.X.Z{extension}"
       :bad_table(damage) => damage.message
@@ -58,6 +61,7 @@ pub fn Folder.open(path: Path) -> Folder {
   }
 
   (files, other_names) = list(path)
+  if is_unfinished_copy(path) { fail error_at(path, :unfinished) }
   if files.is_empty() { fail error_at(path, :no_regions) }
 
   var world = World()
@@ -73,6 +77,11 @@ pub fn Folder.open(path: Path) -> Folder {
   }
 
   Folder { path, world, other_names, files }
+}
+
+// What a killed run leaves may lack homes, and the next save with the same `--out` removes it.
+fn is_unfinished_copy(path: Path) -> Bool {
+  io.real_path(path).split('/').any(name => file_trees.is_unfinished(name))
 }
 
 // Whether the region's file has been read, and had the chunks that the world has there.

@@ -490,7 +490,9 @@ test "a trim doesn't remove an unfinished copy that it's given as the world" wit
   with_village(() => {
     unfinished = kill_trim_at(each(1..=120)) else return
     before = region_files()
-    _ = run_command("trim {unfinished} -o new")
+    expect run_command("trim {unfinished} -o new") == refusal(
+      "{unfinished}: it's an unfinished copy. To use it anyway, move it somewhere else first"
+    )
     expect before.keys().filter(name => read_file_bytes(name) != before[name]) == []
   })
 }
