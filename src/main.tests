@@ -225,6 +225,26 @@ test "a home that's built during a trim is kept, or else the trim fails" with sc
   })
 }
 
+test "a home that's built through a memory mapping is kept, or else the trim fails" with scenarios {
+  with_village(() => {
+    hut = Map.of_pairs([(at(6, -1), Chunk { player_changes: 1 })])
+    (name, bytes) = files_of("w", hut)[0]
+    host = scenarios.main_host()
+    _mapped = host.run_function(() => io.open_to_write("w/r.0.-1.region"))
+    (outcome, was_in_time) = sim.pause_at_file_operation(
+      each(1..=120),
+      1m,
+      () => run_command("trim w -o small"),
+      _ => {
+        host.edit_disk(disk => disk.files[name] = bytes)  // This leaves the file's times alone.
+        region_files().size < 5
+      },
+    )
+
+    if outcome.exit_code == 0 and was_in_time == true { expect is_saved("small", hut) }
+  })
+}
+
 fn region_files() -> Map<Text, List<u8>> {
   scenarios.main_host().edit_disk(disk => disk.files.filter((name, _) => name.ends_with(".region")))
 }
