@@ -199,9 +199,45 @@ test "trim warns of files that it leaves behind" with scenarios {
   })
 }
 
-test "a home that's built during a trim is kept, or else the trim fails" with scenarios {
+// A game that saves through a memory mapping keeps the file open, until it quits.
+type Saving = plainly | with_old_time | through_mapping | through_mapping_then_quitting
+
+shared port GameFiles = OpenFiles { add, close }
+
+type OpenFiles { files: List<io.File> = [] }
+
+fn OpenFiles.add(edit self, take file: io.File) { @files.push(file) }
+fn OpenFiles.close(edit self) { @files.clear() }
+
+fn save_as_game(saving: Saving, name: Str, bytes: [u8]) {
+  host = scenarios.main_host()
+  match saving {
+    :plainly => write_file(name, bytes)
+    :with_old_time => host.run_function(() => {
+      path = system.any_path(name)
+      before = io.stat(path) else panic("the game saves a region that's there")
+      write_file(name, bytes)
+      file_details.set_times(path, before.modified, before.modified)
+    })
+    // This leaves all of the file's times alone.
+    :through_mapping | :through_mapping_then_quitting =>
+      host.edit_disk(disk => disk.files[name] = bytes)
+  }
+}
+
+test "a home that's built during a trim is kept, or else the trim fails"
+    with scenarios, GameFiles = OpenFiles {} {
   with_village(() => {
     hut = Map.of_pairs([(at(6, -1), Chunk { player_changes: 1 })])
+    (name, bytes) = files_of("w", hut)[0]
+    saving = each(Saving.all)
+    is_mapped = saving is :through_mapping | :through_mapping_then_quitting
+    if is_mapped {
+      GameFiles.add(
+        scenarios.main_host().run_function(() => io.open_to_write(system.any_path(name)))
+      )
+    }
+
     operation = each(1..=120)
     (outcome, was_in_time) = sim.pause_at_file_operation(
       operation,
@@ -209,39 +245,25 @@ test "a home that's built during a trim is kept, or else the trim fails" with sc
       () => run_command("trim w -o small"),
       _ => {
         _ = tasks.sleep(1s)
-        put("w", hut)
+        save_as_game(saving, name, bytes)
+        if saving == :through_mapping_then_quitting { GameFiles.close() }
         region_files().size < 5  // The world has three, and the finished copy has two.
       },
     )
 
     if operation == 120 { expect was_in_time is none }  // So no operation was left out.
     if outcome.exit_code != 0 {
-      expect outcome
-        == refusal("w: it changed while it was being read. Stop the game and try again")
+      problem = if is_mapped {
+        "{name}: another program has it open for writing"
+      } else {
+        "w: it changed while it was being read"
+      }
+
+      expect outcome == refusal("{problem}. Stop the game and try again")
       expect region_files().size == 3
     } else if was_in_time == true {
       expect is_saved("small", hut)
     }
-  })
-}
-
-test "a home that's built through a memory mapping is kept, or else the trim fails" with scenarios {
-  with_village(() => {
-    hut = Map.of_pairs([(at(6, -1), Chunk { player_changes: 1 })])
-    (name, bytes) = files_of("w", hut)[0]
-    host = scenarios.main_host()
-    _mapped = host.run_function(() => io.open_to_write("w/r.0.-1.region"))
-    (outcome, was_in_time) = sim.pause_at_file_operation(
-      each(1..=120),
-      1m,
-      () => run_command("trim w -o small"),
-      _ => {
-        host.edit_disk(disk => disk.files[name] = bytes)  // This leaves the file's times alone.
-        region_files().size < 5
-      },
-    )
-
-    if outcome.exit_code == 0 and was_in_time == true { expect is_saved("small", hut) }
   })
 }
 
