@@ -1,6 +1,8 @@
 // Reads a world's folder, one region at a time.
+import file_details
 import file_trees
 import io
+import system { FileTime }
 import ./geometry { Position }
 import ./record
 import ./region { Region, Slot, extension, slot_count, slot_of }
@@ -11,9 +13,14 @@ pub type Folder {
   pub readonly path: Path,
   pub readonly world: World,
   pub readonly other_names: List<Text>,  // what the folder holds besides region files
-  files: Map<Region, io.Stat>,
+  files: Map<Region, Stamp>,
 }
   claim every position, _ in @world { @files.has(Region.containing(position)) }
+
+// What shows that a file may have changed, without reading it. A program can put the modification
+// time back, but not the time of the last status change. A write through a memory mapping may leave
+// both alone, but the file has to be open for it.
+data Stamp { stat: io.Stat, status_changed: FileTime, is_open_for_writing: Bool? }
 
 pub data Error { path: Text, problem: Problem }
 
@@ -25,6 +32,7 @@ pub type Problem =
   | bad_chunk(Position, record.Damage)
   | misplaced_chunk(Position)
   | changed
+  | in_use
 
 pub Error is Shown {
   fn text(self) -> Text {
@@ -36,6 +44,7 @@ pub Error is Shown {
       :bad_chunk(position, damage) => "the chunk at {position} {damage.message}"
       :misplaced_chunk(position) => "the slot for {position} holds some other chunk"
       :changed => "it changed while it was being read. Stop the game and try again"
+      :in_use => "another program has it open for writing. Stop the game and try again"
     }
 
     "{@path}: {message}"
@@ -100,7 +109,7 @@ fn add_chunks(edit world: World, chunks: World) {
 }
 
 // The size of the region files, in bytes.
-pub fn Folder.size(self) -> Int { @files.values().sum(stat => stat.size) }
+pub fn Folder.size(self) -> Int { @files.values().sum(stamp => stamp.stat.size) }
 
 // Reads a region again, and checks that it still has the chunks that `world` says it has.
 pub fn Folder.records(self, region: Region) -> Records {
@@ -126,6 +135,10 @@ pub spec fn Folder.gave(self, region: Region, slot: Slot, bytes: [u8]) -> Bool {
 // Notices a region that was added, removed or saved since the folder was opened. That covers those
 // that aren't read again, where a player may just have built something.
 pub fn Folder.check_unchanged(self) {
+  for region, stamp in @files {
+    if stamp.is_open_for_writing == true { fail error_at(path_of(@path, region), :in_use) }
+  }
+
   (files, _) = list(@path)
   if files != @files { fail error_at(@path, :changed) }
 }
@@ -194,7 +207,7 @@ fn read_region(folder: Path, region: Region) -> (Records, World) {
 
 fn path_of(folder: Path, region: Region) -> Path { "{folder}/{region.file_name()}" }
 
-fn list(folder: Path) -> (Map<Region, io.Stat>, List<Text>) {
+fn list(folder: Path) -> (Map<Region, Stamp>, List<Text>) {
   claim if succeeds {
     last io.list_names(folder) returned names and every name in names {
       if name.ends_with(extension) {
@@ -203,18 +216,24 @@ fn list(folder: Path) -> (Map<Region, io.Stat>, List<Text>) {
     }
   }
 
-  var files = Map<Region, io.Stat>(), other_names = List<Text>()
+  var files = Map<Region, Stamp>(), other_names = List<Text>()
   for name in io.list_names(folder) {
     if name.ends_with(extension) {
       path: Path = "{folder}/{name}"
       region = Region.from_file_name(name) else fail error_at(path, :bad_name)
-      files[region] = io.stat(path) else fail io.error(path, :missing)
+      files[region] = stamp_of(path)
     } else {
       other_names.push(name)
     }
   }
 
   (files, other_names)
+}
+
+fn stamp_of(path: Path) -> Stamp {
+  stat = io.stat(path) else fail io.error(path, :missing)
+  details = file_details.metadata(path, follow: true) else fail io.error(path, :missing)
+  Stamp { stat, status_changed: details.changed, is_open_for_writing: io.is_open_for_writing(path) }
 }
 
 fn error_at(path: Path, problem: Problem) -> Error { Error { path: path.display(), problem } }

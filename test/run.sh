@@ -46,6 +46,14 @@ expect_exit 1 "$PROGRAM" trim linked --out copy
 expect_text err 'linked/r.0.0.region'
 [ ! -e copy ]
 
+# Only Linux can tell that the game still has a file open.
+if [ "$(uname)" = Linux ]; then
+  expect_exit 1 "$PROGRAM" trim small --out copy 3>> small/r.0.0.region
+  expect_text err 'small/r.0.0.region: another program has it open for writing'
+  [ ! -e copy ]
+  expect_exit 0 "$PROGRAM" map small 3>> small/r.0.0.region
+fi
+
 expect_exit 1 "$PROGRAM" trim missing --out small
 expect_text err 'no such file or folder'
 
