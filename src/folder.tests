@@ -26,6 +26,12 @@ test "a folder that isn't a world is refused" {
   expect Folder.open("w") fails Error { path: "w/r.00.0.region", problem: :bad_name }
 }
 
+test "a region whose extension is in capitals is refused, and not skipped" {
+  put(Map.of_pairs([(at(0, 0), Chunk {}), (at(32, 0), Chunk { player_changes: 1 })]))
+  io.rename("w/r.1.0.region", "w/r.1.0.REGION")
+  expect Folder.open("w") fails Error { path: "w/r.1.0.REGION", problem: :bad_name }
+}
+
 test "a region under another's name is refused" {
   put(one_chunk)
   io.rename("w/r.0.0.region", "w/r.1.0.region")
