@@ -32,6 +32,19 @@ test "a region whose extension is in capitals is refused, and not skipped" {
   expect Folder.open("w") fails Error { path: "w/r.1.0.REGION", problem: :bad_name }
 }
 
+test "no mix of capitals in a file's name hides its chunks" (capitals: u16) {
+  world = Map.of_pairs([(at(0, 0), Chunk {}), (at(32, 0), Chunk {})])
+  put(world)
+  var name = ""
+  for index, byte in "r.1.0.region".bytes {
+    name.push(if ((capitals >> index) & 1) == 1 { byte.upper_ascii() } else { byte })
+  }
+
+  io.rename("w/r.1.0.region", "w/{name}")
+  opened = Folder.open("w") catch Error { problem: :bad_name, .. } { return }
+  expect opened.world == world
+}
+
 test "a region under another's name is refused" {
   put(one_chunk)
   io.rename("w/r.0.0.region", "w/r.1.0.region")
