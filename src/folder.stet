@@ -58,7 +58,7 @@ pub fn Folder.open(path: Path) -> Folder {
   // Every region file is read, and the world has exactly its chunks there.
   claim if succeeds {
     last io.list_names(path) returned names and every name in names {
-      if name.ends_with(extension) {
+      if name.lower_ascii().ends_with(extension) {
         Region.from_file_name(name) is some(region) and was_found(path, region, result.world)
       }
     }
@@ -210,7 +210,7 @@ fn path_of(folder: Path, region: Region) -> Path { "{folder}/{region.file_name()
 fn list(folder: Path) -> (Map<Region, Stamp>, List<Text>) {
   claim if succeeds {
     last io.list_names(folder) returned names and every name in names {
-      if name.ends_with(extension) {
+      if name.lower_ascii().ends_with(extension) {
         Region.from_file_name(name) is some(region) and result.0.has(region)
       }
     }
@@ -218,7 +218,7 @@ fn list(folder: Path) -> (Map<Region, Stamp>, List<Text>) {
 
   var files = Map<Region, Stamp>(), other_names = List<Text>()
   for name in io.list_names(folder) {
-    if name.ends_with(extension) {
+    if name.lower_ascii().ends_with(extension) {
       path: Path = "{folder}/{name}"
       region = Region.from_file_name(name) else fail error_at(path, :bad_name)
       files[region] = stamp_of(path)
