@@ -349,6 +349,16 @@ test "a rectangle that cuts through regions leaves the bytes around it alone" wi
   })
 }
 
+test "a portal that a restore breaks isn't called already broken" with scenarios {
+  with_village(() => {
+    twins = holding([Object { id: 2, kind: :portal }, portal(2, 1, at(0, 0))])
+    put("now", Map.of_pairs([(at(0, 0), holding([portal(1, 2, at(5, 0))])), (at(5, 0), twins)]))
+    put("then", Map.of_pairs([(at(5, 0), Chunk {})]))
+    expect run_command("restore now then --area 5,0 5,0").stdout
+      .contains("  portal #1 at 0,0 links to #2 at 5,0, but that object isn't there\n")
+  })
+}
+
 test "without --out, restore only reports" with scenarios {
   with_backup(() => {
     expect run_command("restore now then --area 1,-1 -1,1") == printed([
