@@ -1,6 +1,6 @@
 // Finds what a restore leaves broken, and what it removes.
 import ./geometry { Position }
-import ./unique_world { has_object_at, has_unique_ids }
+import ./unique_world { has_object_at }
 import ./world { Id, Link, Object, World }
 
 pub data Placed { position: Position, object: Object }
@@ -32,10 +32,8 @@ pub fn broken_links(world: World) -> List<BrokenLink> {
     }
   }
 
-  // There are no false alarms, as long as an identity names just one object.
-  claim every broken in result {
-    is_in(world, broken.source) and if has_unique_ids(world) { is_accurate(world, broken) }
-  }
+  // There are no false alarms.
+  claim every broken in result { is_in(world, broken.source) and is_accurate(world, broken) }
 
   all_objects(world).filter_map(source => broken_link(world, source))
 }
