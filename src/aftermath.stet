@@ -72,9 +72,10 @@ spec fn is_in(world: World, placed: Placed) -> Bool {
 fn broken_link(world: World, source: Placed) -> BrokenLink? {
   link = try source.object.link
   chunk = world.get(link.position) else return BrokenLink { source, link, fault: :no_chunk }
-  target = chunk.objects.first_where(object => object.id == link.id)
-    else return BrokenLink { source, link, fault: :no_object }
-  leads_back = target.link == Link { id: source.object.id, position: source.position }
+  targets = chunk.objects.filter(object => object.id == link.id)
+  if targets.is_empty() { return BrokenLink { source, link, fault: :no_object } }
+  back = Link { id: source.object.id, position: source.position }
+  leads_back = targets.any(target => target.link == back)
   if source.object.kind == :portal and not leads_back {
     BrokenLink { source, link, fault: :one_way }
   } else {
