@@ -3,9 +3,13 @@
 
 Each command needs about a second. One that compared every pair of things would need minutes.
 """
+import collections
 import os
+import pathlib
 import resource
+import struct
 import subprocess
+import zlib
 
 CPU_SECONDS = 20
 
@@ -18,9 +22,43 @@ def run(arguments):
     )
 
 
+def checksum(data):
+    return struct.pack(">I", zlib.crc32(data))
+
+
+def write_world(folder, chunks):
+    """Each chunk is its x, its z, its number of changes, and its encoded objects."""
+    regions = collections.defaultdict(lambda: bytearray(17 * 512))
+    for x, z, changes, objects in chunks:
+        record = struct.pack(">iiBIIQ", x, z, 0, 0, changes, len(objects)) + b"".join(objects)
+        record += checksum(record)
+        file = regions[x // 32, z // 32]
+        struct.pack_into(">II", file, 8 + 8 * (z % 32 * 32 + x % 32), len(file) // 512, len(record))
+        file += record + bytes(-len(record) % 512)
+    os.mkdir(folder)
+    for (x, z), file in regions.items():
+        file[:8] = b"WTR1" + checksum(file[8:8200])
+        pathlib.Path(folder, f"r.{x}.{z}.region").write_bytes(file)
+
+
+def portal(identity, partner, x):
+    return struct.pack(">QBBQii", identity, 2, 1, partner, x, 0)
+
+
+def check_portals(name, near, far, broken):
+    write_world(name, [(0, 0, 1, near), (9, 0, 0, far)])
+    for command in [f"map {name}", f"map {name} --svg", f"trim {name} --out {name}.small"]:
+        assert "Keeping 2 of 2 chunks" in run(command)
+    assert f"other links: {broken}\n" in run(f"restore {name} {name} --area 0,0 9,0 --out {name}.new")
+
+
 def check_pets():
     run("generate --out pets --radius 0 --players 200000 --days 0")
     assert "other links: none" in run("restore pets pets --area 0,0 0,0")
 
 
 check_pets()
+ids = range(1, 600_000, 2)
+check_portals("paired", [portal(i, i + 1, 9) for i in ids], [portal(i + 1, i, 0) for i in ids], "none")
+check_portals("stray", [portal(i, 0, 9) for i in ids], [portal(i + 1, 0, 0) for i in ids], "600,000")
+check_portals("cloned", [portal(i, 0, 9) for i in ids], [portal(0, i, 0) for i in ids], "299,999")
