@@ -35,7 +35,8 @@ pub fn broken_links(world: World) -> List<BrokenLink> {
   // There are no false alarms.
   claim every broken in result { is_in(world, broken.source) and is_accurate(world, broken) }
 
-  all_objects(world).filter_map(source => broken_link(world, source))
+  index = Index(world)
+  all_objects(world).filter_map(source => broken_link(world, index, source))
 }
 
 spec fn is_one_way_portal(world: World, source: Placed) -> Bool {
@@ -68,15 +69,39 @@ spec fn is_in(world: World, placed: Placed) -> Bool {
   world.get(placed.position) is some(chunk) and chunk.objects.has(placed.object)
 }
 
+// Lets a link be followed without searching its chunk, which may hold any number of objects.
+data Index {
+  addresses: Set<Link>,
+  links: Set<(Link, Link?)>,  // each object's address, and where it leads
+}
+
+fn Index.new(world: World) -> Index {
+  claim every link: Link {
+    result.addresses.has(link) == has_object_at(world, link.position, link.id)
+  }
+
+  claim every link: Link {
+    every source: Placed {
+      result.links.has((link, source.address())) == has_way_back(world, link, source)
+    }
+  }
+
+  objects = all_objects(world)
+  Index {
+    addresses: Set.of(objects.map(placed => placed.address())),
+    links: Set.of(objects.map(placed => (placed.address(), placed.object.link))),
+  }
+}
+
+// The link that would lead to this object.
+fn Placed.address(self) -> Link { Link { id: @object.id, position: @position } }
+
 // Returns none if the object has no link, or a sound one. Only a portal needs a link back.
-fn broken_link(world: World, source: Placed) -> BrokenLink? {
+fn broken_link(world: World, index: Index, source: Placed) -> BrokenLink? {
   link = try source.object.link
-  chunk = world.get(link.position) else return BrokenLink { source, link, fault: :no_chunk }
-  targets = chunk.objects.filter(object => object.id == link.id)
-  if targets.is_empty() { return BrokenLink { source, link, fault: :no_object } }
-  back = Link { id: source.object.id, position: source.position }
-  leads_back = targets.any(target => target.link == back)
-  if source.object.kind == :portal and not leads_back {
+  if not world.has(link.position) { return BrokenLink { source, link, fault: :no_chunk } }
+  if not index.addresses.has(link) { return BrokenLink { source, link, fault: :no_object } }
+  if source.object.kind == :portal and not index.links.has((link, source.address())) {
     BrokenLink { source, link, fault: :one_way }
   } else {
     none
