@@ -52,6 +52,12 @@ def check_portals(name, near, far, broken):
     assert f"other links: {broken}\n" in run(f"restore {name} {name} --area 0,0 9,0 --out {name}.new")
 
 
+def check_margin(name, homes, land, margin):
+    """All of the land is just out of the homes' reach."""
+    write_world(name, [(x, z, 1, []) for x, z in homes] + [(x, z, 0, []) for x, z in land])
+    assert f"Keeping {len(homes):,} of" in run(f"map {name} --margin {margin}")
+
+
 def check_pets():
     run("generate --out pets --radius 0 --players 200000 --days 0")
     assert "other links: none" in run("restore pets pets --area 0,0 0,0")
@@ -62,3 +68,5 @@ ids = range(1, 600_000, 2)
 check_portals("paired", [portal(i, i + 1, 9) for i in ids], [portal(i + 1, i, 0) for i in ids], "none")
 check_portals("stray", [portal(i, 0, 9) for i in ids], [portal(i + 1, 0, 0) for i in ids], "600,000")
 check_portals("cloned", [portal(i, 0, 9) for i in ids], [portal(0, i, 0) for i in ids], "299,999")
+town = [(x, z) for x in range(350) for z in range(700)]
+check_margin("town", town, [(x + 1050, z) for x, z in town], 700)
