@@ -7,6 +7,7 @@ import collections
 import os
 import pathlib
 import resource
+import shutil
 import struct
 import subprocess
 import zlib
@@ -56,6 +57,7 @@ def check_margin(name, homes, land, margin):
     """All of the land is just out of the homes' reach."""
     write_world(name, [(x, z, 1, []) for x, z in homes] + [(x, z, 0, []) for x, z in land])
     assert f"Keeping {len(homes):,} of" in run(f"map {name} --margin {margin}")
+    shutil.rmtree(name)
 
 
 def check_pets():
@@ -70,3 +72,7 @@ check_portals("stray", [portal(i, 0, 9) for i in ids], [portal(i + 1, 0, 0) for 
 check_portals("cloned", [portal(i, 0, 9) for i in ids], [portal(0, i, 0) for i in ids], "299,999")
 town = [(x, z) for x in range(350) for z in range(700)]
 check_margin("town", town, [(x + 1050, z) for x, z in town], 700)
+length = 200_000
+check_margin("road", [(0, i) for i in range(length)], [(length + 1, i) for i in range(length)], length)
+slope = [(i, length - i) for i in range(length)]
+check_margin("slope", slope, [(x + length + 1, z + length) for x, z in slope], length)
