@@ -70,10 +70,16 @@ pub fn Rectangle.height(self) -> Int { @high.z - @low.z + 1 }
 
 // The smallest rectangle that has all the positions, or none if there aren't any.
 pub fn Rectangle.around(positions: [Position]) -> Rectangle? {
+  claim every position in positions { result is some(found) and found.has(position) }
+
   first = try positions.first()
   var bounds = Rectangle(first, first)
   for position in positions { bounds = bounds.stretched_to(position) }
   bounds
+}
+
+pub fn Rectangle.nearest_to(self, position: Position) -> Position {
+  Position { x: position.x.clamp(@low.x, @high.x), z: position.z.clamp(@low.z, @high.z) }
 }
 
 // How far a position is east and south of the rectangle's northwest corner.

@@ -1,6 +1,6 @@
 // Finds the chunks that are within the margin of a changed one, without visiting every place in
 // that margin, or comparing every chunk with every changed one.
-import ./geometry { Position }
+import ./geometry { Position, Rectangle }
 import ./world { World }
 
 // A distance in chunks. The largest spans the whole grid.
@@ -12,23 +12,14 @@ pub fn around_changes(world: World, width: Width) -> Set<Position> {
     result.has(position) == is_near_change(world, position, width)
   }
 
-  var homes = Grid { width }
-  for position, chunk in world {
-    invariant every home: Position {
-      homes.has(home)
-        == (not _rest.has(home) and world.get(home) is some(found) and found.is_changed())
-    }
-
-    if chunk.is_changed() { homes.add(position) }
-  }
-
+  homes = Cluster(world.keys().filter(position => world[position].is_changed()))
   var near = Set<Position>()
   for position, _ in world {
     invariant every done, _ in world {
       near.has(done) == (not _rest.has(done) and is_near_change(world, done, width))
     }
 
-    if homes.find_near(position) is not none { near.add(position) }
+    if homes.is_near(position, width) { near.add(position) }
   }
 
   near
@@ -44,65 +35,45 @@ pub spec fn is_within(a: Position, b: Position, width: Int) -> Bool {
   -width <= a.x - b.x <= width and -width <= a.z - b.z <= width
 }
 
-type Cell = (Int, Int)
+// Positions, halved again and again. A search skips any part whose bounds are too far away.
+type Cluster = few(List<Position>) | halves(Rectangle, Cluster, Cluster)
 
-// Positions, sorted into square cells that are wider than the margin. So only a position's own cell
-// and the eight around it can hold one that's near enough.
-type Grid { width: Width, cells: Map<Cell, List<Position>> = Map() }
-  claim every cell, members in @cells {
-    every member in members { cell_of(member, @width) == cell }
+const max_few = 8
+
+fn Cluster.new(take positions: List<Position>) -> Cluster {
+  claim result.is_sound()
+  claim every position: Position { result.has(position) == (old positions).has(position) }
+
+  if positions.size <= max_few { return :few(positions) }
+
+  bounds = Rectangle.around(positions) else panic("there are several positions")
+  is_wide = bounds.width() > bounds.height()
+  positions.sort_by_int(position => if is_wide { position.x } else { position.z })
+  second_half = positions.split_off(positions.size / 2)
+  :halves(bounds, Cluster(positions), Cluster(second_half))
+}
+
+fn Cluster.is_near(self, position: Position, width: Width) -> Bool {
+  proved require @is_sound()
+  claim result == any member: Position { @has(member) and is_within(member, position, width) }
+
+  match self {
+    :few(members) => members.any(member => member.distance(position) <= width)
+    :halves(bounds, first, second) => bounds.nearest_to(position).distance(position) <= width
+      and (first.is_near(position, width) or second.is_near(position, width))
   }
-
-spec fn Grid.has(self, position: Position) -> Bool {
-  @cells.get(cell_of(position, @width)) is some(members) and members.has(position)
 }
 
-fn Grid.add(edit self, position: Position) {
-  claim @width == old @width
-  claim every other: Position { @has(other) == (other == position or (old self).has(other)) }
-
-  @cells.get_or_insert(cell_of(position, @width), []).push(position)
-}
-
-fn Grid.find_near(self, position: Position) -> Position? {
-  claim if result is some(found) { @has(found) and is_within(found, position, @width) }
-  claim every other: Position {
-    if @has(other) and is_within(other, position, @width) { result is not none }
-  } by {
-    cells_touch(other, position, @width)
+spec fn Cluster.has(self, position: Position) -> Bool {
+  match self {
+    :few(members) => members.has(position)
+    :halves(_, first, second) => first.has(position) or second.has(position)
   }
-
-  // Its own cell comes first, since anything there is near enough.
-  (x, z) = cell_of(position, @width)
-  @find_in_column(position, x, z)
-    else @find_in_column(position, x - 1, z)
-    else @find_in_column(position, x + 1, z)
 }
 
-fn Grid.find_in_column(self, position: Position, x: Int, z: Int) -> Position? {
-  @find_in_cell(position, (x, z))
-    else @find_in_cell(position, (x, z - 1))
-    else @find_in_cell(position, (x, z + 1))
-}
-
-fn Grid.find_in_cell(self, position: Position, cell: Cell) -> Position? {
-  claim if result is some(found) { @has(found) and is_within(found, position, @width) }
-  claim every other: Position {
-    if @has(other) and cell_of(other, @width) == cell and is_within(other, position, @width) {
-      result is not none
-    }
-  }
-
-  (try @cells.get(cell)).first_where(member => member.distance(position) <= @width)
-}
-
-fn cell_of(position: Position, width: Width) -> Cell {
-  (position.x.floor_div(width + 1), position.z.floor_div(width + 1))
-}
-
-proof fn cells_touch(a: Position, b: Position, width: Width) {
-  claim if is_within(a, b, width) {
-    -1 <= cell_of(a, width).0 - cell_of(b, width).0 <= 1
-      and -1 <= cell_of(a, width).1 - cell_of(b, width).1 <= 1
+spec fn Cluster.is_sound(self) -> Bool {
+  :halves(bounds, first, second) = self else return true
+  first.is_sound() and second.is_sound() and every member: Position {
+    if @has(member) { bounds.has(member) }
   }
 }

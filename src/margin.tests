@@ -1,9 +1,10 @@
+import random
 import ./samples { at }
 import ./world { Chunk }
 
 const home = Chunk { player_changes: 1 }
 
-test "the margin is a square, wherever the home is in its cell" {
+test "the margin is a square, wherever the home is" {
   width = each(0..4)
   center = at(each(-4..4), -1)
   var world = World()
@@ -25,4 +26,22 @@ test "the widest margin reaches from one corner of the grid to the other" {
   ])
   expect around_changes(world, 4_294_967_295).size == 2
   expect around_changes(world, 4_294_967_294).size == 1
+}
+
+test "many homes have the margin that comparing every pair gives" (seed: Int, width: u8) {
+  var rng = random.new(seed), world = World()
+  for _ in 0..150 {
+    world[at(rng.between(-999, 999), rng.between(-999, 999))] = if rng.chance(0.4) {
+      home
+    } else {
+      Chunk {}
+    }
+  }
+
+  expected = world.keys().filter(
+    a => world.any(
+      (b, chunk) => chunk == home and (a.x - b.x).abs() <= width and (a.z - b.z).abs() <= width
+    )
+  )
+  expect around_changes(world, width) == Set.of(expected)
 }
