@@ -135,6 +135,8 @@ pub spec fn Folder.gave(self, region: Region, slot: Slot, bytes: [u8]) -> Bool {
 // Notices a region that was added, removed or saved since the folder was opened. That covers those
 // that aren't read again, where a player may just have built something.
 pub fn Folder.check_unchanged(self) {
+  claim if succeeds { last list(@path) returned found and found.0 == @files }
+
   for region, stamp in @files {
     if stamp.is_open_for_writing == true { fail error_at(path_of(@path, region), :in_use) }
   }
@@ -214,6 +216,10 @@ fn list(folder: Path) -> (Map<Region, Stamp>, List<Text>) {
         Region.from_file_name(name) is some(region) and result.0.has(region)
       }
     }
+  }
+
+  claim if succeeds {
+    every region, stamp in result.0 { stamp_of(path_of(folder, region)) returned stamp }
   }
 
   var files = Map<Region, Stamp>(), other_names = List<Text>()

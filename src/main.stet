@@ -155,7 +155,7 @@ fn run_trim(path: Path, options: TrimOptions) {
     last Folder.open(path) returned source and loses_nothing_wanted(source.world, kept, options)
   }
 
-  claim if succeeds { trim.save returned _ }
+  claim if succeeds { trim.save(out: options.out.path()) returned _ }
 
   source = open_to_copy(path)
   plan = keep.plan(source.world, Policy { margin: options.margin, min_visit: options.min_visit })
@@ -180,7 +180,7 @@ spec fn loses_nothing_wanted(world: World, kept: World, options: TrimOptions) ->
 
 fn run_restore(world_path: Path, backup_path: Path, options: RestoreOptions) {
   claim if options.out is none { file_trees.save_tree_with never called }
-  claim if succeeds and options.out is not none { restore.save returned _ }
+  claim if succeeds and options.out is some(out) { restore.save(out: out.path()) returned _ }
   claim before output.save(_, saved, _, _) { has_unique_ids(saved) }
 
   // The world, the backup and the rectangle are the ones that the user named.

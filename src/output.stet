@@ -33,6 +33,8 @@ pub fn save<E>(
   sources: [read Folder],
   records_in: fn(Region) -> Records fails E,
 ) -> Int {
+  claim if succeeds { file_trees.save_tree_with(to: out) returned _ }
+
   // What's written has exactly the world's chunks.
   claim before add_region(_, region, records) { are_records_of(world, region, records) }
   claim if succeeds {
@@ -93,6 +95,10 @@ fn add_regions<E>(
 
 // The commands' claims about what they write are about the calls of this. Returns the file's size.
 fn add_region(edit tree: file_trees.TreeWriter, region: Region, records: Records) -> Size {
+  claim if succeeds {
+    file_trees.TreeWriter.add_file(name: region.file_name()) returned _
+  }
+
   file = sectors.encode(records)
   tree.add_file(region.file_name(), add => add(file))
   file.size

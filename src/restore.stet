@@ -10,6 +10,8 @@ import ./world { Chunk, World }
 
 // Saves `merged`, which is what `merge.merge` made of these worlds, and returns its size in bytes.
 pub fn save(present: Folder, backup: Folder, area: Rectangle, merged: World, out: Path) -> Int {
+  claim if succeeds { output.save(out: out) returned _ }
+
   // A chunk that's outside the rectangle, or that the backup lacks, keeps its bytes.
   claim before output.add_region(_, region, records) {
     every slot in 0..slot_count {

@@ -7,6 +7,8 @@ import ./sectors { Records }
 
 // Returns the size of the copy, in bytes.
 pub fn save(source: Folder, plan: Plan, out: Path) -> Int {
+  claim if succeeds { output.save(out: out) returned _ }
+
   // A kept chunk is written with the bytes that were read, and a dropped one isn't written.
   claim before output.add_region(_, region, records) {
     every slot in 0..slot_count {

@@ -4,6 +4,7 @@
 Each command needs about a second. One that compared every pair of things would need minutes.
 """
 import collections
+import filecmp
 import os
 import pathlib
 import resource
@@ -50,6 +51,7 @@ def check_portals(name, near, far, broken):
     write_world(name, [(0, 0, 1, near), (9, 0, 0, far)])
     for command in [f"map {name}", f"map {name} --svg", f"trim {name} --out {name}.small"]:
         assert "Keeping 2 of 2 chunks" in run(command)
+    assert filecmp.cmp(f"{name}/r.0.0.region", f"{name}.small/r.0.0.region", shallow=False)
     assert f"other links: {broken}\n" in run(f"restore {name} {name} --area 0,0 9,0 --out {name}.new")
 
 
