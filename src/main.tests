@@ -515,7 +515,8 @@ table Writer | arguments: Str {
   restore    | "restore w w --area 0,0 1,1 -o new"
 }
 
-test "whatever fails, the new folder is whole or missing" (writer: Writer) with scenarios {
+test "whatever fails, the new folder is whole or missing" with scenarios {
+  writer = each(Writer.all)
   with_village(() => check_all_or_nothing(writer.arguments))
 }
 
