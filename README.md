@@ -24,7 +24,7 @@ Positions are a chunk's X,Z, and an area includes both corners. Each command has
 Terrain is held in memory one region at a time. Trimming a 5 GiB world of 2.3 million chunks took about 200 MB, and under 3 seconds with its files in the disk cache.
 
 ## What's proved
-The proofs start at the names and bytes that are read from a folder. They stop at the records that are handed to `output.add_region`, whose three lines encode them and write the file. They don't say that a command succeeds.
+The proofs start at the names and bytes that are read from a folder. They stop at the records that are handed to `output.add_region`. That's proved to write a file with the region's name, but not that the file holds those records. They don't say that a command succeeds.
 
 **Reading and writing**
 - A world that opens has exactly the chunks that are in its folder's `.region` files. None is skipped or made up.
@@ -39,19 +39,23 @@ The proofs start at the names and bytes that are read from a folder. They stop a
 - The copy never has two objects with the same identity.
 - A chunk that's outside the area, or that the backup lacks, has the bytes that were read from the world.
 - A restored chunk has the backup's terrain. It has the backup's objects and no others, apart from those that are listed as duplicates, whose identities are still in the world.
-- The search for broken links finds each one whose object isn't where it points, and each portal whose partner doesn't link back to both its identity and its chunk. In a world without duplicates, it finds no others.
+- The search for broken links finds each one whose object isn't where it points, and each portal whose partner doesn't link back to both its identity and its chunk. It finds no others.
 - The search for removed objects finds exactly those whose identities are gone.
 
 **Saving**
 - The program writes files only through a library call that makes a new folder, and never asks it to replace one. A restore without `--out` writes nothing.
-- Every folder that a command has opened is checked twice: before anything is written, that `--out` isn't inside it, and between writing the last file and finishing the copy, that it hasn't changed. Whether those two checks give the right answers is only tested.
+- A trim, or a restore with `--out`, only succeeds if that call has finished the folder at `--out`.
+- Every folder that a command has opened is checked twice: before anything is written, that `--out` isn't inside it, and between writing the last file and finishing the copy, that it hasn't changed. The second check is proved to pass only if a new listing matches the first. That a change shows in the listing, and that the first check gives the right answer, are only tested.
 
 ## What's checked on every run
 Each region's chunks are decoded just before they're saved, and compared with what was decided. It's proved that no region skips this check. It doesn't look at terrain, which the proofs above cover.
 
 ## What's only tested
 - That the encodings and the files' names are FORMAT.md's, by examples worked by hand and a separate reader in Python.
-- That the commands succeed on sound worlds, and that each encoded region reaches the right file.
+- That the commands succeed on sound worlds, and that each file holds its encoded region.
+- That a chunk full of links, or a wide margin around many homes, doesn't make a command slow.
 - That a trim keeps no more than the rules call for, and that a restore's report prints what the searches find, against plain models. The restore's model also tests which duplicate survives, and the order of a restored chunk's objects.
 - Parsing the command line, the messages, the maps and the generator.
-- By simulation, that a new folder is whole or missing after a kill, a power cut or a disk failure, and that an input that changes during a trim or a restore is noticed. A change that keeps a file's size and modification time can be missed.
+- By simulation, that a new folder is whole or missing after a kill, a power cut or a disk failure, that clearing away a killed run's files never removes an input, and that an input that changes during a trim or a restore is noticed.
+
+**Stop the game first.** The tool compares each file's size and times, and asks whether a program has it open for writing. Only Linux can answer that, for your own files on a local disk. Elsewhere it can miss a save that leaves the times alone, as one through a memory mapping may.
