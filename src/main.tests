@@ -539,9 +539,17 @@ fn kill_trim_at(operation: Int) -> Text? {
   file.cut_last('/').0
 }
 
+fn first_unfinished_copy() -> Text {
+  for operation in 1..=120 {
+    if kill_trim_at(operation) is some(unfinished) { return unfinished }
+  }
+
+  panic("some kill leaves an unfinished copy")
+}
+
 test "a trim doesn't remove an unfinished copy that it's given as the world" with scenarios {
   with_village(() => {
-    unfinished = kill_trim_at(each(1..=120)) else return
+    unfinished = first_unfinished_copy()
     before = region_files()
     expect run_command("trim {unfinished} -o new") == refusal(
       "{unfinished}: it's an unfinished copy. To use it anyway, move it somewhere else first"
