@@ -423,6 +423,111 @@ test "a restore fails if the world or the backup changes before the copy is fini
   })
 }
 
+// ## trim, after a restore has left links pointing at the wrong chunks
+
+test "a trim keeps a home's pet that has moved since the backup" with scenarios {
+  with_village(() => {
+    pet = Object { id: 2, kind: :pet }
+    old_bed = Object { id: 1, kind: :bed, link: Link { id: 2, position: at(0, 0) } }
+    new_bed = Object { ..old_bed, link: Link { id: 2, position: at(50, 50) } }
+    home = Chunk { player_changes: 1 }
+    away = (at(50, 50), holding([pet]))
+    put("then", Map.of_pairs([(at(0, 0), Chunk { ..home, objects: [old_bed, pet] })]))
+    put("now", Map.of_pairs([(at(0, 0), Chunk { ..home, objects: [new_bed] }), away]))
+    expect run_command("restore now then --area 0,0 0,0 -o new").stdout
+      .contains("  bed #1 at 0,0 links to #2 at 0,0, but that object isn't there\n")
+
+    expect run_command("trim new -o small") == printed([
+      "Keeping 2 of 2 chunks: 1 changed by a player, 0 in the margin, 0 visited, 1 linked.",
+      "Wrote small: 18.0 KiB, from 18.0 KiB.",
+    ])
+    expect is_saved("small", Map.of_pairs([(at(0, 0), Chunk { ..home, objects: [old_bed] }), away]))
+  })
+}
+
+fn has_chunk(name: Str, position: Position) -> Bool {
+  map = run_command("map {name} --min-visit 0s --area {position} {position}")
+  map.stdout.lines()[1] != "{position.z}"
+}
+
+test "a trim keeps a portal that isn't where a kept one says" with scenarios {
+  with_village(() => {
+    expect run_command("generate --out world --seed 12 --days 30 --players 2 --radius 20")
+      == printed(["Wrote world: 1,403 chunks, 3.5 MiB."])
+    expect run_command("generate --out backup --seed 10 --days 30 --players 1 --radius 20")
+      == printed(["Wrote backup: 838 chunks, 2.4 MiB."])
+    expect run_command("restore world backup --area 0,-20 20,20 --out mended") == printed([
+      "Restoring 743 chunks in 0,-20 to 20,20.",
+      "Not in the backup, so left alone: 51 chunks (0 changed by a player).",
+      "Objects left out, because they would be duplicated: 5",
+      "  portal #8 at 5,-20 is already at -2,12",
+      "  bed #1 at 10,-2 is already at -4,7",
+      "  chest #2 at 10,-2 is already at -4,7",
+      "  cart #4 at 8,3 is already at -4,7",
+      "  pet #3 at 20,15 is already at -4,7",
+      "Objects removed with the chunks that are replaced: 4",
+      "  chest #11 at 4,-17",
+      "  portal #13 at 4,-17",
+      "  portal #9 at 2,-1",
+      "  portal #12 at 6,-1",
+      "Broken portals and other links: 2",
+      "  portal #10 at -4,-9 links to #9 at 2,-1, but that object isn't there",
+      "  portal #7 at 12,-3 links to #8 at 5,-20, but that object isn't there",
+      "Wrote mended: 4.1 MiB.",
+    ])
+    expect run_command("trim mended --margin 1 --out small") == printed([
+      "Keeping 116 of 1,564 chunks: 26 changed by a player, 64 in the margin, 22 visited, 4 linked.",
+      "Wrote small: 355.0 KiB, from 4.1 MiB.",
+    ])
+    expect run_command("map mended --margin 1 --area -3,11 -1,13") == printed([
+      "Chunks -3,11 to -1,13, 1 by 1 to a square. North is up.",
+      "11 . . .",
+      "12 . @@.",
+      "13 . . .",
+      legend,
+      "Keeping 116 of 1,564 chunks: 26 changed by a player, 64 in the margin, 22 visited, 4 linked.",
+    ])
+    expect has_chunk("small", at(-2, 12)) and not has_chunk("small", at(-2, 11))
+  })
+}
+
+test "a trim keeps a portal that links to a kept object, and the chunk that it names"
+    with scenarios {
+  with_village(() => {
+    expect run_command("generate --out world --seed 12 --days 30 --players 2 --radius 20")
+      == printed(["Wrote world: 1,403 chunks, 3.5 MiB."])
+    expect run_command("generate --out other --seed 6 --days 20 --players 2 --radius 20")
+      == printed(["Wrote other: 1,131 chunks, 3.1 MiB."])
+    expect run_command("restore world other --area 0,-20 20,20 --out mended2") == printed([
+      "Restoring 613 chunks in 0,-20 to 20,20.",
+      "Not in the backup, so left alone: 143 chunks (1 changed by a player).",
+      "Objects left out, because they would be duplicated: 6",
+      "  chest #14 at 7,-4 is already at -2,5",
+      "  cart #4 at 1,3 is already at -4,7",
+      "  portal #11 at 7,8 is already at 4,-17",
+      "  pet #3 at 4,9 is already at -4,7",
+      "  bed #1 at 6,9 is already at -4,7",
+      "  chest #2 at 6,9 is already at -4,7",
+      "Objects removed with the chunks that are replaced: 4",
+      "  bed #5 at 4,-3",
+      "  chest #6 at 4,-3",
+      "  pet #7 at 4,-3",
+      "  portal #12 at 6,-1",
+      "Broken portals and other links: 4",
+      "  portal #10 at -4,-9 links to #9 at 2,-1, but that object isn't there",
+      "  portal #13 at 4,-17 links to #12 at 6,-1, but that object isn't there",
+      "  portal #16 at 7,-4 links to #15 at -3,6, but that object isn't there",
+      "  portal #17 at 7,7 links to #18 at -8,-2, but that object isn't there",
+      "Wrote mended2: 3.9 MiB.",
+    ])
+    expect run_command("trim mended2 --margin 1 --out small2") == printed([
+      "Keeping 144 of 1,526 chunks: 26 changed by a player, 95 in the margin, 18 visited, 5 linked.",
+      "Wrote small2: 379.0 KiB, from 3.9 MiB.",
+    ])
+    expect has_chunk("small2", at(-4, -9)) and has_chunk("small2", at(2, -1))
+  })
+}
+
 // ## restore, against a plain model
 
 // With so few spots and identities, links often find a partner, or only just miss one. The spots
