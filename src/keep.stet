@@ -38,6 +38,8 @@ pub fn plan(world: World, policy: Policy) -> Plan {
     }
   }
 
+  claim parts_no_objects(world, result.keys())
+
   // Nothing is kept without a reason.
   claim every position, reason in result {
     world.get(position) is some(chunk) and match reason {
@@ -51,6 +53,20 @@ pub fn plan(world: World, policy: Policy) -> Plan {
   var kept = kept_for_own_sake(world, policy)
   follow_links(edit kept, world)
   kept
+}
+
+// Whether an object and the one that it links to are always kept or dropped together, wherever they
+// are. This is about objects alone, so that it holds the rules in links.stet to account.
+pub spec fn parts_no_objects(world: World, kept: [Position]) -> Bool {
+  every a, first in world {
+    every b, second in world {
+      every object in first.objects {
+        every other in second.objects {
+          if object.link is some(link) and link.id == other.id { kept.has(a) == kept.has(b) }
+        }
+      }
+    }
+  }
 }
 
 fn kept_for_own_sake(world: World, policy: Policy) -> Plan {

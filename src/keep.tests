@@ -45,12 +45,15 @@ fn slow_plan(world: World, width: Int) -> Set<Position> {
     size_before = kept.size
     for a, first in world {
       if first.visit_seconds >= 60 { kept.add(a) }
-      for b, _ in world {
+      for b, second in world {
         if first.player_changes != 0 and (a.x - b.x).abs() <= width and (a.z - b.z).abs() <= width {
           kept.add(b)
         }
 
-        is_linked = first.objects.any(object => object.link?.position == b)
+        is_linked = first.objects.any(object => {
+          object.link?.position == b or second.objects.any(other => object.link?.id == other.id)
+        })
+
         if is_linked and (kept.has(a) or kept.has(b)) { kept.extend([a, b]) }
       }
     }

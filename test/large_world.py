@@ -57,7 +57,9 @@ def check_trim(world):
     for (x, z), chunk in world.items():
         if chunk.changes:
             kept |= {(x + i, z + j) for i in range(-3, 4) for j in range(-3, 4)} & world.keys()
-    links = [{position, item.target} for position, item in objects_in(world) if item.target]
+    objects = objects_in(world)
+    links = [{position, item.target} for position, item in objects if item.target]
+    links += [{a, b} for a, item in objects for b, other in objects if item.target_id == other.id]
     while cut := [ends for ends in links if ends & kept and ends - kept]:
         kept.update(*cut)
     assert read_world("small") == {position: world[position] for position in kept}
