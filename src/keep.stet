@@ -38,7 +38,7 @@ pub fn plan(world: World, policy: Policy) -> Plan {
     }
   }
 
-  claim parts_no_objects(world, result.keys())
+  claim parts_no_objects(world, result)
 
   // Nothing is kept without a reason.
   claim every position, reason in result {
@@ -52,12 +52,13 @@ pub fn plan(world: World, policy: Policy) -> Plan {
 
   var kept = kept_for_own_sake(world, policy)
   follow_links(edit kept, world)
+  proof links.follows_identities(world)
   kept
 }
 
 // Whether an object and the one that it links to are always kept or dropped together, wherever they
 // are. This is about objects alone, so that it holds the rules in links.stet to account.
-pub spec fn parts_no_objects(world: World, kept: [Position]) -> Bool {
+pub spec fn parts_no_objects<T>(world: World, kept: Map<Position, T>) -> Bool {
   every a, first in world {
     every b, second in world {
       every object in first.objects {

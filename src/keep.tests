@@ -1,4 +1,5 @@
 import ./samples { SmallChunk, at, holding, portal, small_world }
+import ./world { Kind, Link, Object }
 
 const policy = Policy { margin: 1, min_visit: 1m }
 
@@ -34,6 +35,33 @@ test "two forgotten portals don't keep each other, and a link to nowhere keeps n
     (at(0, 0), Chunk { player_changes: 1, objects: [portal(3, 4, at(7, 7))] }),
     (at(10, 0), holding([portal(1, 2, at(20, 0)), portal(5, 4, at(7, 7))])),
     (at(20, 0), holding([portal(2, 1, at(10, 0))])),
+  ])
+  expect plan(world, policy).keys() == [at(0, 0)]
+}
+
+test "a link keeps every chunk with the identity that it names, from either end" {
+  kind = each(Kind.all)
+  named = each(at(0, 0), at(10, 0), at(7, 7))  // its own chunk, the right one, or a missing one
+  linking = Object { id: 1, kind, link: Link { id: 2, position: named } }
+  places = [at(0, 0), at(10, 0), at(20, 0), at(30, 0)]
+  var world = Map.of_pairs([
+    (places[0], holding([linking])),
+    (places[1], holding([Object { id: 2, kind }])),
+    (places[2], holding([Object { id: 2, kind }])),
+    (places[3], holding([Object { ..linking, id: 3 }])),
+    (at(21, 0), Chunk {}),  // It would be in a margin, if a linked chunk had one.
+  ])
+  visited = places[each(0..4)]
+  world[visited].visit_seconds = 60
+  expect plan(world, policy)
+    == Map.of(places, place => (place, if place == visited { Reason.visited } else { :linked }))
+}
+
+test "twins that nothing links to don't keep each other" {
+  pet = Object { id: 1, kind: :pet }
+  world = Map.of_pairs([
+    (at(0, 0), Chunk { player_changes: 1, objects: [pet] }),
+    (at(10, 0), holding([pet])),
   ])
   expect plan(world, policy).keys() == [at(0, 0)]
 }

@@ -154,7 +154,7 @@ fn run_trim(path: Path, options: TrimOptions) {
   claim before output.save(_, kept, _, _) {
     last Folder.open(path) returned source
       and loses_nothing_wanted(source.world, kept, options)
-      and keep.parts_no_objects(source.world, kept.keys())
+      and keep.parts_no_objects(source.world, kept)
   }
 
   claim if succeeds { trim.save(out: options.out.path()) returned _ }
