@@ -29,6 +29,7 @@ pub spec fn are_linked(world: World, a: Position, b: Position) -> Bool {
   leads_to(world, a, b) or leads_to(world, b, a)
 }
 
+// Restates the rule about identities in terms of two objects, as a trim's claims do.
 pub proof fn follows_identities(world: World) {
   claim every a, first in world {
     every b, second in world {
@@ -83,11 +84,6 @@ pub fn Links.new(world: World) -> Links {
   }
 
   prove every pair in pairs { graph.has(pair.0, pair.1) and graph.has(pair.1, pair.0) }
-  prove every a: Position {
-    every b: Position {
-      if names_chunk(world, a, b) { graph.has(a, b) and graph.has(b, a) }
-    }
-  }
 
   prove every a: Position {
     every b: Position {
@@ -160,17 +156,12 @@ fn pairs_by_id(world: World) -> List<(Position, Position)> {
   one_source = Map.of_pairs(sources)
   targets = holding_chunks(world, one_source)
   one_target = Map.of_pairs(targets)
-  prove every id, source in one_source { names_id(world, source, id) }
-  prove every id, target in one_target { has_object_at(world, target, id) }
   from_links = sources.filter_map(((id, source)) => (source, try one_target.get(id)))
   to_objects = targets.map(((id, target)) => (one_source[id], target))
-  prove every entry in sources { names_id(world, entry.1, entry.0) }
   prove every entry in targets {
     has_object_at(world, entry.1, entry.0) and one_source.has(entry.0)
   }
 
-  prove every pair in from_links { names_object_in(world, pair.0, pair.1) }
-  prove every pair in to_objects { names_object_in(world, pair.0, pair.1) }
   pairs = from_links + to_objects
   prove every id: Id {
     every a: Position {
@@ -179,22 +170,16 @@ fn pairs_by_id(world: World) -> List<(Position, Position)> {
       }
     }
   } by {
+    // The identity's chosen link and chosen object are paired too, and that's the bridge.
     prove sources.has((id, a))
-    prove one_source.has(id)
     prove targets.has((id, b))
-    prove one_target.has(id)
-    prove sources.has((id, one_source[id]))
-    prove pairs.has((a, one_target[id]))
     prove pairs.has((one_source[id], one_target[id]))
-    prove pairs.has((one_source[id], b))
-    prove pairs.has((a, one_target[id]))
-      and pairs.has((one_source[id], one_target[id]))
-      and pairs.has((one_source[id], b))
   }
 
   pairs
 }
 
+// Whether the source is paired with the far end of some pair, and the target with its near end.
 spec fn are_bridged(pairs: [(Position, Position)], source: Position, target: Position) -> Bool {
   any bridge in pairs {
     pairs.has((source, bridge.1)) and pairs.has((bridge.0, target))
@@ -212,8 +197,6 @@ fn linking_chunks(world: World) -> List<(Id, Position)> {
 
   var found = List<(Id, Position)>()
   for position, chunk in world {
-    invariant every entry in found { names_id(world, entry.1, entry.0) }
-
     found.append(chunk.objects.filter_map(object => (try object.link?.id, position)))
   }
 
@@ -234,10 +217,6 @@ fn holding_chunks(world: World, wanted: Map<Id, Position>) -> List<(Id, Position
 
   var found = List<(Id, Position)>()
   for position, chunk in world {
-    invariant every entry in found {
-      wanted.has(entry.0) and has_object_at(world, entry.1, entry.0)
-    }
-
     ids = chunk.objects.map(object => object.id).filter(id => wanted.has(id))
     found.append(ids.map(id => (id, position)))
   }
