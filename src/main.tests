@@ -133,6 +133,20 @@ test "the picture shows the home, and its portal's link" with scenarios {
   })
 }
 
+test "the picture rings the chunk that an object has moved to, and draws no line to it"
+    with scenarios {
+  with_village(() => {
+    put("moved", Map.of_pairs([
+      (at(0, 0), Chunk { player_changes: 1, objects: [portal(1, 2, at(7, 0))] }),
+      (at(7, 0), Chunk {}),
+      (at(9, 0), holding([Object { id: 2, kind: :portal }])),
+    ]))
+    picture = run_command("map moved --svg").stdout.replace("\"", "'")
+    expect picture.contains("<circle cx='9' cy='0'")
+    expect picture.count("<line ") == 1 and picture.contains("<line x1='0' y1='0' x2='7' y2='0'")
+  })
+}
+
 // ## trim
 
 test "trim copies what's worth keeping, and leaves the world alone" with scenarios {

@@ -55,6 +55,15 @@ def check_portals(name, near, far, broken):
     assert f"other links: {broken}\n" in run(f"restore {name} {name} --area 0,0 9,0 --out {name}.new")
 
 
+def check_shared_identity(name, objects_in, kept):
+    """Each of 100,000 chunks has the objects that are given for its number. The first is a home."""
+    write_world(name, [(i % 400, i // 400, int(i == 0), objects_in(i)) for i in range(100_000)])
+    for command in [f"map {name}", f"map {name} --svg", f"trim {name} --out {name}.small"]:
+        assert f"Keeping {kept:,} of 100,000 chunks" in run(f"{command} --margin 0")
+    shutil.rmtree(name)
+    shutil.rmtree(f"{name}.small")
+
+
 def check_margin(name, homes, land, margin):
     """All of the land is just out of the homes' reach."""
     write_world(name, [(x, z, 1, []) for x, z in homes] + [(x, z, 0, []) for x, z in land])
@@ -72,6 +81,9 @@ ids = range(1, 600_000, 2)
 check_portals("paired", [portal(i, i + 1, 9) for i in ids], [portal(i + 1, i, 0) for i in ids], "none")
 check_portals("stray", [portal(i, 0, 9) for i in ids], [portal(i + 1, 0, 0) for i in ids], "600,000")
 check_portals("cloned", [portal(i, 0, 9) for i in ids], [portal(0, i, 0) for i in ids], "299,999")
+check_shared_identity("both", lambda i: [portal(7, 7, -1)] * 10, 100_000)
+check_shared_identity("either", lambda i: [portal(7, 8, -1) if i % 2 else portal(9, 7, -1)], 100_000)
+check_shared_identity("neither", lambda i: [portal(7, 8, -1)], 1)
 town = [(x, z) for x in range(350) for z in range(700)]
 check_margin("town", town, [(x + 1050, z) for x, z in town], 700)
 length = 200_000
