@@ -407,6 +407,17 @@ test "restore says what it won't do" with scenarios {
   })
 }
 
+test "damage stops a restore, even in a chunk that it would replace" with scenarios {
+  with_backup(() => {
+    var bytes = read_file_bytes("now/r.0.0.region") else panic("the home is in this region")
+    bytes[17 * 512 + 12] ^= 1  // This is in the first record, which is the home's.
+    write_file("now/r.0.0.region", bytes)
+    expect run_command("restore now then --area 0,0 0,0 -o new")
+      == refusal("now/r.0.0.region: the chunk at 0,0 doesn't match its checksum")
+    expect read_file_bytes("new/r.0.0.region") is none
+  })
+}
+
 test "a restore fails if the world or the backup changes before the copy is finished"
     with scenarios {
   with_backup(() => {

@@ -40,6 +40,13 @@ expect_exit 1 "$PROGRAM" trim small --out dangling
 expect_text err 'already exists'
 diff -r small smaller
 
+# A private world's copy has the permissions of any new folder and file.
+umask 022
+chmod -R go= small
+expect_exit 0 "$PROGRAM" trim small --out public
+ls -ld public public/r.0.0.region | cut -c 1-10 > modes
+printf 'drwxr-xr-x\n-rw-r--r--\n' | diff - modes
+
 mkdir linked
 ln -s ../world/r.0.0.region linked/
 expect_exit 1 "$PROGRAM" trim linked --out copy
