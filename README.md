@@ -17,7 +17,7 @@ Positions are a chunk's X,Z, and an area includes both corners. Each command has
 **`trim` keeps,** and `map` shows:
 - each chunk that a player changed, and the square of `--margin` chunks around it (4 by default)
 - each chunk that was visited for at least `--min-visit` (`5m` by default)
-- each chunk that a chain of links joins to one of those, in either direction
+- each chunk that a chain of links joins to one of those, in either direction. A link joins its own chunk to the chunk that it names, and to every chunk that holds an object with the identity that it names, so an object that has moved is kept too
 
 **`restore`** takes the chunks that the backup has in the area, and all others from the world. It lists the objects that it left out because they would be duplicated, those that disappear with the replaced chunks, and each portal or other link that's broken afterward.
 
@@ -33,6 +33,7 @@ The proofs start at the names and bytes that are read from a folder. They stop a
 
 **Trimming**
 - The copy has every changed chunk, every chunk within `--margin` of one, and every chunk that was visited for `--min-visit`. If a link joins two chunks, it has both or neither.
+- If the copy has an object, it has every object that this one links to, and every object that links to this one, wherever they are now.
 - A kept chunk has the bytes that were read, and a dropped one is gone.
 
 **Restoring**
@@ -53,7 +54,7 @@ Each region's chunks are decoded just before they're saved, and compared with wh
 ## What's only tested
 - That the encodings and the files' names are FORMAT.md's, by examples worked by hand and a separate reader in Python.
 - That the commands succeed on sound worlds, and that each file holds its encoded region.
-- That a chunk full of links, or a wide margin around many homes, doesn't make a command slow.
+- That a chunk full of links, an identity that many links and objects share, or a wide margin around many homes, doesn't make a command slow.
 - That a trim keeps no more than the rules call for, and that a restore's report prints what the searches find, against plain models. The restore's model also tests which duplicate survives, and the order of a restored chunk's objects.
 - Parsing the command line, the messages, the maps and the generator.
 - By simulation, that a new folder is whole or missing after a kill, a power cut or a disk failure, that clearing away a killed run's files never removes an input, and that an input that changes during a trim or a restore is noticed.
