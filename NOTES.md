@@ -11,18 +11,22 @@ None.
 5. A restore changes nothing outside its rectangle.
 6. A restore tells us of every broken portal, and of every object that it would have duplicated.
 7. Our world and our backups are never written to, and a copy appears whole or not at all.
+8. A repair keeps every sound chunk of our world byte for byte, and never drops a damaged one without our consent.
+9. A repaired copy passes `check`, and never has two objects with the same identity.
+10. `check` passes just those worlds that the other commands can open.
 
 ## Other rules
 - Only a changed chunk gets a margin. One that's visited or linked is kept alone.
 - Links count in both directions and for every kind of object, and chains are followed from every kept chunk, not only from changed ones.
 - A link keeps the chunk that it names even if its identity is nowhere in the world, and every chunk that holds that identity even if the named chunk is missing or holds it too. A missing chunk or identity joins nothing, and nor does an identity that no link names.
 - A trim rewrites no link. The picture draws a link's line only to the chunk that it names, and a restore reports a link to an object that has moved as broken.
-- A damaged or misnamed region file, in a world or a backup, stops the command, since an unreadable chunk might be a home. So does one that's a symbolic link out of its folder. Damage stops a restore even inside its rectangle. To get past it, move the file out of the world and restore its whole region, which loses that region's newer work.
-- A folder with no region files isn't a world. A file whose name doesn't end in `.region`, in any case, isn't copied. A trim or a restore warns of each one in the world's folder.
+- A damaged region file, in a world or a backup, stops a map, a trim or a restore, since an unreadable chunk might be a home. Damage stops a restore even inside its rectangle. Only `check` and `repair` read past it.
+- A region file that's misnamed, that the system can't read, or that's a symbolic link out of its folder stops every command, even in a backup that a repair needs nothing from.
+- A folder with no region files isn't a world. A file whose name doesn't end in `.region`, in any case, isn't copied. A trim, a restore or a repair warns of each one in the world's folder.
 - `--out` can't exist already or be inside an input, and its parent has to exist. A run that's killed may leave `.partial-tree-of-NAME` beside it, which the next run with that `--out` removes. Nothing in such a folder is accepted as a world or a backup.
 - A copy gets the usual permissions of a new folder, and not the world's.
 - Stop the game first. No copy is made while it has a region file open for writing, even if it's idle. If an input is seen to change before the copy is finished, even in its permissions, nothing is written.
-- A restore prints its report after the copy appears. If the report is lost, as in a closed pipe, the same command without `--out` prints it again.
+- A restore or a repair prints its report after the copy appears. If the report is lost, as in a closed pipe, the same command without `--out` prints it again.
 - A trim that would keep nothing is refused, and so is a restore of an area where the backup has nothing.
 - A restore leaves alone a chunk that the backup lacks, and the report counts it. So it doesn't undo building on land that a trimmed backup lacks.
 - The present world's copy of a duplicated object survives a restore. If the backup's rectangle has an identity twice, the first one that's read is kept.
@@ -30,3 +34,10 @@ None.
 - A portal with no link, or that links to itself by both its identity and its chunk, is unlit and isn't reported. A portal that leads to an unlit one is.
 - A linked portal is broken unless its partner links back to it. A restore reports broken links, marks those that were already broken, mends none, and still exits with 0.
 - A square of the text map that covers several chunks shows the first of changed, linked, margin and visited that it has. It looks dropped only if all of it is.
+- A chunk is sound if its table entry points to a valid record of that very position, after the header and within the file. Nothing else matters, and free sectors are never searched.
+- A table is damaged if it's cut short, lacks `WTR1`, fails its checksum or gives one sector to two sound chunks. Each of its slots without a sound chunk is in doubt. In any other table, an entry with a size above 0 and no sound chunk is a damaged chunk.
+- An empty slot, a missing file or missing padding, even the header's, isn't damage. So a repair doesn't bring back a deleted region, though a restore does.
+- A repair leaves out a backup's object if its identity is already there. Sound chunks come first, then the backups as named, each in the lists' order.
+- The lists of a check or a repair go by region file name in byte order, then slot, then an object's place in its chunk, whichever folder the chunk came from.
+- A repair is refused, even without `--out`, if the world's sound chunks hold an identity twice, naming a pair, or if it would leave no chunks. A refusal prints no report.
+- A repair reports the whole repaired world's broken links by a restore's rules, and doesn't mark those that were already broken.
