@@ -62,6 +62,18 @@ pub fn decode(bytes: [u8]) -> Record fails Damage {
   read_body(body) catch cursor.Error(_) { fail Damage.truncated }
 }
 
+// Returns the chunk, if these bytes are a valid record of that very position.
+pub fn chunk_at(position: Position, bytes: [u8]) -> Chunk? {
+  // The position comes before the checksum, since each entry of a damaged table may point to most
+  // of its file.
+  var input = cursor.new(bytes)
+  stated = read_position(edit input) catch _ { return none }
+  if stated != position { return none }
+
+  found = decode(bytes) catch _ { return none }
+  found.chunk
+}
+
 // ## All but the checksum
 
 spec fn body_bytes(position: Position, chunk: Chunk, terrain: [u8]) -> List<u8> {

@@ -178,3 +178,41 @@ fn table_checksum(file: [u8]) -> u32 {
 
   crc.crc32(0, file[table_offset..table_end])
 }
+
+// ## Reading past damage
+
+// The bytes that the slot's entry points to, whatever state the rest of the table is in. There are
+// none unless they all lie between the header and the end of the file.
+pub fn record_at(file: [u8], slot: Slot) -> [u8] {
+  if not has_entry(file, slot) { return [] }
+
+  start = Int(file.load_be32(entry_offset(slot))) * sector_size
+  end = start + Int(file.load_be32(entry_offset(slot) + 4))
+  if start < header_sectors * sector_size or end > file.size { return [] }
+  file[start..end]
+}
+
+// Whether the table says that the slot has a chunk.
+pub fn has_entry(file: [u8], slot: Slot) -> Bool {
+  file.size >= table_end and file.load_be32(entry_offset(slot) + 4) > 0
+}
+
+// Whether the table is all there and matches its checksum, and gives no sector to two of the slots
+// that count.
+pub fn is_table_intact(file: [u8], counts: fn(Slot) -> Bool) -> Bool {
+  if file.size < table_end or not file.starts_with(magic) { return false }
+  if file.load_be32(checksum_offset) != table_checksum(file) { return false }
+
+  var is_used = List.filled(file.size.ceil_div(sector_size), false)
+  for slot in 0..slot_count {
+    size = record_at(file, slot).size
+    if size == 0 or not counts(slot) { continue }
+
+    first_sector = Int(file.load_be32(entry_offset(slot)))
+    edit claimed = is_used[first_sector..first_sector + size.ceil_div(sector_size)]
+    if claimed.has(true) { return false }
+    claimed.fill(true)
+  }
+
+  true
+}

@@ -1,0 +1,97 @@
+import crc
+import ./record { Record }
+import ./samples { at, files_holding, files_of }
+import ./world { Chunk }
+
+const origin = Region { x: 0, z: 0 }
+
+// Its three records are in sectors 17, 18 and 19.
+fn row_file() -> List<u8> { copy files_of("w", row([0, 1, 2]))[0].1 }
+
+const record_size = 40
+
+fn row(slots: [Int]) -> World { Map.of(slots, x => (at(x, 0), Chunk {})) }
+
+fn bad_table() -> Damage { Damage { tables: Set.of([origin]) } }
+fn bad_chunks(slots: [Int]) -> Damage { Damage { chunks: Set.of(row(slots).keys()) } }
+
+// Changes an entry, and makes the table's checksum match.
+fn point(edit file: List<u8>, slot: Int, sector: u32, size: u32) {
+  file.store_be32(8 + slot * 8, sector)
+  file.store_be32(12 + slot * 8, size)
+  file.store_be32(4, crc.crc32(0, file[8..8200]))
+}
+
+test "a sound file has no damage, though most of its slots are empty" {
+  expect survey(origin, row_file()) == (row([0, 1, 2]), Damage {})
+}
+
+test "a flipped bit in a record damages just that chunk" {
+  var file = row_file()
+  file[18 * 512 + each(0..record_size)] ^= u8(1) << each(0..8)
+  expect survey(origin, file) == (row([0, 2]), bad_chunks([1]))
+}
+
+test "a flipped bit in a table damages it, and loses only the chunk whose entry it's in" {
+  var file = row_file()
+  offset = each(0..40)
+  file[offset] ^= u8(1) << each(0..8)
+  sound = [0, 1, 2].filter(slot => offset / 8 != slot + 1)
+  expect survey(origin, file) == (row(sound), bad_table())
+}
+
+test "a flipped bit in padding isn't damage" {
+  var file = row_file()
+  file[each(8200, 17 * 512 - 1, 17 * 512 + record_size, 20 * 512 - 1)] ^= 1
+  expect survey(origin, file) == (row([0, 1, 2]), Damage {})
+}
+
+test "a file that's cut short keeps each record that's all there" {
+  file = row_file()
+  for size in 0..=file.size {
+    sound = [0, 1, 2].filter(slot => (17 + slot) * 512 + record_size <= size)
+    cut = [0, 1, 2].filter(slot => not sound.has(slot))
+    expect survey(origin, file[..size])
+      == (row(sound), if size < 8200 { bad_table() } else { bad_chunks(cut) })
+  }
+}
+
+test "an entry that points astray damages its own chunk, and not one whose sector it names" {
+  var file = row_file()
+  (sector, size) =
+    each((17, record_size), (17, 1536), (18, 1024), (0, 1), (20, 1), (0xffff_ffff, 0xffff_ffff))
+  point(edit file, 1, u32(sector), u32(size))
+  expect survey(origin, file) == (row([0, 2]), bad_chunks([1]))
+}
+
+test "a record in a free sector isn't found, even if an empty entry names it" {
+  var file = row_file()
+  point(edit file, 1, 18, 0)
+  expect survey(origin, file) == (row([0, 2]), Damage {})
+  file[0] ^= 1
+  expect survey(origin, file) == (row([0, 2]), bad_table())
+}
+
+test "a record inside the header isn't sound" {
+  var file = row_file()
+  file[15 * 512..16 * 512].copy_from(row_file()[18 * 512..19 * 512])
+  point(edit file, 1, 15, record_size)
+  expect survey(origin, file).0 == row([0, 2])
+}
+
+test "a file under another region's name has only damaged chunks" {
+  expect survey(Region { x: 1, z: 0 }, row_file()) == (World(), bad_chunks([32, 33, 34]))
+}
+
+test "two sound chunks that share a sector are both kept, and damage their table" {
+  inner = record.encode(Record { position: at(1, 0), chunk: Chunk {}, terrain: [] })
+  terrain = List.filled(512 - 25, u8(0)) + inner
+  outer = record.encode(Record { position: at(0, 0), chunk: Chunk {}, terrain })
+  var file = copy files_holding("w", Map.of_pairs([(at(0, 0), outer)]))[0].1
+  point(edit file, 1, 18, u32(inner.size))
+  expect survey(origin, file) == (row([0, 1]), bad_table())
+
+  // Once one of them isn't sound, the table is.
+  file[17 * 512 + 30] ^= 1
+  expect survey(origin, file) == (row([1]), bad_chunks([0]))
+}
