@@ -10,6 +10,11 @@ pub data Damage { tables: Set<Region> = Set(), chunks: Set<Position> = Set() }
 
 pub fn Damage.is_empty(self) -> Bool { @tables.is_empty() and @chunks.is_empty() }
 
+pub fn Damage.add(edit self, other: Damage) {
+  @tables.add_all(other.tables)
+  @chunks.add_all(other.chunks)
+}
+
 // Returns the file's sound chunks and its damage, both in slot order.
 pub fn survey(region: Region, file: [u8]) -> (World, Damage) {
   sound = sound_chunks(region, file)

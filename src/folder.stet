@@ -3,6 +3,7 @@ import file_details
 import file_trees
 import io
 import system { FileTime }
+import ./damage { Damage, survey }
 import ./geometry { Position }
 import ./record
 import ./region { Region, Slot, extension, slot_count, slot_of }
@@ -69,10 +70,7 @@ pub fn Folder.open(path: Path) -> Folder {
     every position, _ in result.world { was_found(path, Region.containing(position), result.world) }
   }
 
-  (files, other_names) = list(path)
-  if is_unfinished_copy(path) { fail error_at(path, :unfinished) }
-  if files.is_empty() { fail error_at(path, :no_regions) }
-
+  (files, other_names) = list_world(path)
   var world = World()
   for region, _ in files {
     invariant every position, _ in world {
@@ -86,6 +84,26 @@ pub fn Folder.open(path: Path) -> Folder {
   }
 
   Folder { path, world, other_names, files }
+}
+
+// Reads past damage. The folder's world has just the sound chunks, by file name and then by slot.
+pub fn Folder.salvage(path: Path) -> (Folder, Damage) {
+  (files, other_names) = list_world(path)
+  var world = World(), damage = Damage {}
+  for region, _ in files {
+    (chunks, found) = survey(region, io.read(path_of(path, region)))
+    add_chunks(edit world, chunks)
+    damage.add(found)
+  }
+
+  (Folder { path, world, other_names, files }, damage)
+}
+
+fn list_world(path: Path) -> (Map<Region, Stamp>, List<Text>) {
+  (files, other_names) = list(path)
+  if is_unfinished_copy(path) { fail error_at(path, :unfinished) }
+  if files.is_empty() { fail error_at(path, :no_regions) }
+  (files, other_names)
 }
 
 // What a killed run leaves may lack homes, and the next save with the same `--out` removes it.

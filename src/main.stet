@@ -50,6 +50,7 @@ type Command =
   | trim(world: cli.File, TrimOptions)  // write a compacted copy without the barely visited chunks
   // write a copy in which a rectangle comes from a backup
   | restore(world: cli.File, backup: cli.File, RestoreOptions)
+  | check(world: cli.File)  // list the damage, and exit with 1 if there is any
 
 Command is cli.Cli
 
@@ -111,19 +112,21 @@ fn main() -> u8 {
       else => print_message("{e}")
     }
 
-    return 1
+    1
   }
-
-  0
 }
 
-fn run(command: Command) {
+// Returns the exit code.
+fn run(command: Command) -> u8 {
   match command {
     :generate(options) => run_generate(options)
     :map(world, options) => run_map(world.path(), options)
     :trim(world, options) => run_trim(world.path(), options)
     :restore(world, backup, options) => run_restore(world.path(), backup.path(), options)
+    :check(world) => return run_check(world.path())
   }
+
+  0
 }
 
 fn run_generate(options: GenerateOptions) {
@@ -211,6 +214,12 @@ fn run_restore(world_path: Path, backup_path: Path, options: RestoreOptions) {
 
   Console.print(report.restore_summary(present.world, backup.world, area, merged))
   Console.print(outcome)
+}
+
+fn run_check(path: Path) -> u8 {
+  (source, damage) = Folder.salvage(path)
+  Console.print(report.check_summary(source.world, damage))
+  if damage.is_empty() { 0 } else { 1 }
 }
 
 // Warns of what a copy won't have, since someone may be about to delete the original.

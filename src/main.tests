@@ -636,6 +636,69 @@ test "a restore's files and report match a plain model" (
   })
 }
 
+// ## check
+
+const table_checksum = 4
+const first_record = 17 * 512
+
+fn flip(name: Str, offset: Size) {
+  var bytes = read_file_bytes(name) else panic("the test has written this file")
+  bytes[offset] ^= 1
+  write_file(name, bytes)
+}
+
+fn found_damage(lines: [Str]) -> CommandResult { CommandResult { ..printed(lines), exit_code: 1 } }
+
+test "check passes a world that opens, even with duplicates or other files" with scenarios {
+  with_village(() => {
+    put("twins", Map.of_pairs([(at(0, 0), holding([cart, cart]))]))
+    write_file("twins/notes.txt", "")
+    expect run_command("check twins")
+      == printed(["Damaged tables: none", "Damaged chunks: none", "Sound: 1 chunk."])
+  })
+}
+
+test "check lists damage by file name and then by slot, and writes nothing" with scenarios {
+  with_village(() => {
+    ruins = [at(64, 1), at(65, 0), at(320, 0), at(-64, 0)]
+    put("w", Map.of(ruins, position => (position, Chunk {})))
+    for name in ["2.0", "10.0", "-2.0"] { flip("w/r.{name}.region", first_record + 12) }
+    flip("w/r.2.0.region", first_record + 512)
+    for name in ["3.9", "3.10", "-3.0"] { write_file("w/r.{name}.region", "") }
+    flip("w/r.0.0.region", table_checksum)
+
+    before = region_files()
+    expect run_command("check w") == found_damage([
+      "Damaged tables: 4",
+      "  r.-3.0.region",
+      "  r.0.0.region",
+      "  r.3.10.region",
+      "  r.3.9.region",
+      "Damaged chunks: 4",
+      "  -64,0",
+      "  320,0",
+      "  65,0",
+      "  64,1",
+      "Sound: 6 chunks.",
+    ])
+    expect region_files() == before
+  })
+}
+
+test "reading past damage doesn't make a folder a world" with scenarios {
+  with_village(() => {
+    put("odd", village())
+    write_file("odd/r.00.0.region", "")
+    write_file("bare/notes.txt", "")
+    (name, message) = each(
+      ("odd", "odd/r.00.0.region: a region file has to be named r.X.Z.region"),
+      ("bare", "bare: there are no region files here"),
+      ("x", "x: no such file or folder"),
+    )
+    expect run_command("check {name}") == refusal(message)
+  })
+}
+
 // ## Every command that writes
 
 table Writer | arguments: Str {

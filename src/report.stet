@@ -1,5 +1,6 @@
 // Puts results into words.
 import ./aftermath { BrokenLink }
+import ./damage { Damage }
 import ./geometry { Position, Rectangle }
 import ./keep { Plan, Reason }
 import ./unique_world { UniqueWorld }
@@ -39,6 +40,15 @@ pub fn restore_summary(
   lines.push(section("Objects left out, because they would be duplicated", duplicates))
   lines.push(section("Objects removed with the chunks that are replaced", lost))
   lines.push(section("Broken portals and other links", broken))
+  lines.join("\n")
+}
+
+pub fn check_summary(sound: World, damage: Damage) -> Text {
+  lines = [
+    section("Damaged tables", damage.tables.map(region => region.file_name())),
+    section("Damaged chunks", damage.chunks.map(position => position.text())),
+    "Sound: {chunks(sound.size)}.",
+  ]
   lines.join("\n")
 }
 
