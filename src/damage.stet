@@ -10,6 +10,12 @@ pub data Damage { tables: Set<Region> = Set(), chunks: Set<Position> = Set() }
 
 pub fn Damage.is_empty(self) -> Bool { @tables.is_empty() and @chunks.is_empty() }
 
+// Whether the position has a damaged chunk or a damaged table. Under the latter, it's in doubt
+// unless it has a sound chunk.
+pub fn Damage.covers(self, position: Position) -> Bool {
+  @chunks.has(position) or @tables.has(Region.containing(position))
+}
+
 pub fn Damage.add(edit self, other: Damage) {
   @tables.add_all(other.tables)
   @chunks.add_all(other.chunks)

@@ -126,6 +126,12 @@ fn add_chunks(edit world: World, chunks: World) {
   for position, chunk in chunks { world[position] = chunk }
 }
 
+// The same folder, remembering only some of its chunks.
+pub fn Folder.only(self, is_wanted: fn(Position) -> Bool) -> Folder {
+  world = @world.filter((position, _) => is_wanted(position))
+  Folder { path: @path, world, other_names: @other_names, files: @files }
+}
+
 // The size of the region files, in bytes.
 pub fn Folder.size(self) -> Int { @files.values().sum(stamp => stamp.stat.size) }
 

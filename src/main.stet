@@ -13,6 +13,7 @@ import ./links
 import ./margin
 import ./merge
 import ./output
+import ./repair { Repair }
 import ./report
 import ./restore
 import ./text_map
@@ -51,6 +52,8 @@ type Command =
   // write a copy in which a rectangle comes from a backup
   | restore(world: cli.File, backup: cli.File, RestoreOptions)
   | check(world: cli.File)  // list the damage, and exit with 1 if there is any
+  // fill what's damaged from the first backup that has it
+  | repair(world: cli.File, backups: List<cli.File>)
 
 Command is cli.Cli
 
@@ -91,7 +94,7 @@ data RestoreOptions {
 
 RestoreOptions is cli.Cli { area as "--area X,Z X,Z", out as "-o --out FOLDER" }
 
-type Refusal = nothing_to_draw | nothing_to_keep | nothing_to_restore(Rectangle)
+type Refusal = nothing_to_draw | nothing_to_keep | nothing_to_restore(Rectangle) | nothing_to_repair
 
 Refusal is Shown {
   fn text(self) -> Text {
@@ -99,6 +102,7 @@ Refusal is Shown {
       :nothing_to_draw => "the world has no chunks"
       :nothing_to_keep => "nothing would be kept. Try a lower --min-visit"
       :nothing_to_restore(area) => "the backup has no chunks in {area}"
+      :nothing_to_repair => "the repaired world would have no chunks"
     }
   }
 }
@@ -124,6 +128,7 @@ fn run(command: Command) -> u8 {
     :trim(world, options) => run_trim(world.path(), options)
     :restore(world, backup, options) => run_restore(world.path(), backup.path(), options)
     :check(world) => return run_check(world.path())
+    :repair(world, backups) => run_repair(world.path(), backups)
   }
 
   0
@@ -222,14 +227,28 @@ fn run_check(path: Path) -> u8 {
   if damage.is_empty() { 0 } else { 1 }
 }
 
-// Warns of what a copy won't have, since someone may be about to delete the original.
+fn run_repair(path: Path, backups: [cli.File]) {
+  (present, damage) = Folder.salvage(path)
+  warn_of_other_files(present)
+  var repaired = Repair(present, damage)
+  for backup in backups { repaired.fill_from(Folder.salvage(backup.path()).0) }
+  if repaired.merged.world.is_empty() { fail Refusal.nothing_to_repair }
+
+  Console.print(report.repair_summary(repaired, backups.map(backup => backup.text())))
+  Console.print("Nothing was written. Add --out FOLDER to write the repaired world.")
+}
+
 fn open_to_copy(path: Path) -> Folder {
   source = Folder.open(path)
+  warn_of_other_files(source)
+  source
+}
+
+// Warns of what a copy won't have, since someone may be about to delete the original.
+fn warn_of_other_files(source: Folder) {
   for name in source.other_names {
     print_message("warning: {name} isn't a region file, and won't be copied")
   }
-
-  source
 }
 
 fn print_message(message: Str) { io.print_error("worldtrim: {message}") }

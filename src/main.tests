@@ -695,7 +695,103 @@ test "reading past damage doesn't make a folder a world" with scenarios {
       ("bare", "bare: there are no region files here"),
       ("x", "x: no such file or folder"),
     )
-    expect run_command("check {name}") == refusal(message)
+    expect run_command("{each("check", "repair", "repair w w")} {name}") == refusal(message)
+  })
+}
+
+// ## repair
+
+const only_reported = "Nothing was written. Add --out FOLDER to write the repaired world."
+
+const dog = Object { id: 8, kind: :pet }
+
+fn survivors() -> World {
+  Map.of_pairs([
+    (at(0, 0), holding([cart])),
+    (at(42, 3), holding([portal(1, 2, at(41, 3)), portal(6, 7, at(0, 0))])),
+  ])
+}
+
+// In `now`, the table of region 0,0 is damaged, and so are the chunks at 39,3 to 41,3. Monday's
+// chunk at 39,3 is damaged too.
+fn with_damage(scene: fn()) {
+  with_village(() => {
+    var now = survivors()
+    for x in 39..=41 { now[at(x, 3)] = Chunk {} }
+    put("now", now)
+    flip("now/r.0.0.region", table_checksum)
+    for index in 0..3 { flip("now/r.1.0.region", first_record + index * 512 + 12) }
+
+    monday = Map.of_pairs([
+      (at(0, 0), Chunk {}),
+      (at(39, 3), Chunk {}),
+      (at(40, 3), Chunk { player_changes: 1, objects: [dog, cart] }),
+      (at(43, 3), Chunk {}),
+      (at(70, 0), Chunk {}),
+    ])
+    put("monday", monday, "old")
+    flip("monday/r.1.0.region", first_record + 12)
+
+    sunday = Map.of_pairs([
+      (at(1, 0), holding([dog, portal(4, 5, at(70, 0))])),
+      (at(39, 3), Chunk {}),
+      (at(40, 3), Chunk {}),
+    ])
+    put("sunday", sunday, "older")
+    scene()
+  })
+}
+
+const repair_report = """
+  Damaged tables: 1
+    r.0.0.region
+  Damaged chunks: 3
+    39,3
+    40,3
+    41,3
+  Sound: 2 chunks.
+  From monday: 1 chunk (1 changed by a player).
+  From ./sunday/: 2 chunks (0 changed by a player).
+  From monday: 0 chunks (0 changed by a player).
+  Lost chunks: 1
+    41,3
+  Slots still in doubt: 1,022
+  Objects left out, because they would be duplicated: 2
+    pet #8 at 1,0 is already at 40,3
+    cart #3 at 40,3 is already at 0,0
+  Broken portals and other links: 3
+    portal #4 at 1,0 links to #5 at 70,0, but that chunk doesn't exist
+    portal #1 at 42,3 links to #2 at 41,3, but that chunk doesn't exist
+    portal #6 at 42,3 links to #7 at 0,0, but that object isn't there
+  """
+
+test "without --out, repair only reports what each backup fills, and what's lost" with scenarios {
+  with_damage(() => {
+    before = region_files()
+    expect run_command("repair now monday ./sunday/ monday")
+      == printed([repair_report, only_reported])
+    expect region_files() == before
+  })
+}
+
+test "a repair is refused if sound chunks share an identity, or if it would leave no chunks"
+    with scenarios {
+  with_damage(() => {
+    put("now", Map.of_pairs([(at(-9, 0), holding([cart]))]))
+    expect run_command("repair now monday")
+      == refusal("#3 is already at both -9,0 and 0,0, and a repair changes no sound chunk")
+
+    write_file("gone/r.5.5.region", "oops")
+    expect run_command("repair gone monday") == refusal("the repaired world would have no chunks")
+  })
+}
+
+test "repair warns of the world's other files, and not of a backup's" with scenarios {
+  with_damage(() => {
+    write_file("now/notes.txt", "")
+    write_file("monday/diary.txt", "")
+    expect run_command("repair now monday").stderr
+      == "worldtrim: warning: notes.txt isn't a region file, and won't be copied\n"
   })
 }
 

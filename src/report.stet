@@ -3,8 +3,13 @@ import ./aftermath { BrokenLink }
 import ./damage { Damage }
 import ./geometry { Position, Rectangle }
 import ./keep { Plan, Reason }
-import ./unique_world { UniqueWorld }
+import ./region { Region, slot_of }
+import ./repair { Repair }
+import ./unique_world { Duplicate, UniqueWorld }
 import ./world { Object, World }
+
+const duplicates_title = "Objects left out, because they would be duplicated"
+const broken_links_title = "Broken portals and other links"
 
 pub fn plan_summary(world: World, plan: Plan) -> Text {
   counts = Reason.all.map(
@@ -23,23 +28,18 @@ pub fn restore_summary(
   var lines: List<Text> = ["Restoring {chunks(restored)} in {area}."]
   unsaved = present.filter((position, _) => area.has(position) and not backup.has(position))
   if not unsaved.is_empty() {
-    changed = unsaved.count((_, chunk) => chunk.is_changed()).with_commas()
-    lines.push(
-      "Not in the backup, so left alone: {chunks(unsaved.size)} ({changed} changed by a player)."
-    )
+    lines.push("Not in the backup, so left alone: {chunks_and_changes(unsaved)}.")
   }
 
-  duplicates = merged.duplicates.map(
-    duplicate => "{describe(duplicate.object, duplicate.position)} is already at {duplicate.kept_at}"
-  )
+  duplicates = merged.duplicates.map(describe_duplicate)
   lost = aftermath.lost_objects(present, merged.world)
     .map(placed => describe(placed.object, placed.position))
   broken_before = Set.of(aftermath.broken_links(present).map(link => link.source))
   broken = aftermath.broken_links(merged.world)
     .map(link => describe_broken(link, broken_before.has(link.source)))
-  lines.push(section("Objects left out, because they would be duplicated", duplicates))
+  lines.push(section(duplicates_title, duplicates))
   lines.push(section("Objects removed with the chunks that are replaced", lost))
-  lines.push(section("Broken portals and other links", broken))
+  lines.push(section(broken_links_title, broken))
   lines.join("\n")
 }
 
@@ -50,6 +50,31 @@ pub fn check_summary(sound: World, damage: Damage) -> Text {
     "Sound: {chunks(sound.size)}.",
   ]
   lines.join("\n")
+}
+
+// `names` has each backup's name, as it was typed.
+pub fn repair_summary(repair: Repair, names: [Str]) -> Text {
+  var lines: List<Text> = [check_summary(repair.present.world, repair.damage)]
+  for index, backup in repair.backups {
+    lines.push("From {names[index]}: {chunks_and_changes(backup.world)}.")
+  }
+
+  in_doubt = repair.slots_in_doubt()
+  duplicates = repair.merged.duplicates
+    .sorted_by(duplicate => file_order(duplicate.position))
+    .map(describe_duplicate)
+  broken = aftermath.broken_links(repair.merged.world)
+    .sorted_by(link => file_order(link.source.position))
+    .map(link => describe_broken(link, was_broken: false))
+  lines.push(section("Lost chunks", repair.lost_chunks().map(position => position.text())))
+  lines.push("Slots still in doubt: {if in_doubt == 0 { "none" } else { in_doubt.with_commas() }}")
+  lines.push(section(duplicates_title, duplicates))
+  lines.push(section(broken_links_title, broken))
+  lines.join("\n")
+}
+
+fn file_order(position: Position) -> (Text, Int) {
+  (Region.containing(position).file_name(), slot_of(position))
 }
 
 fn section(title: Str, items: [Text]) -> Text {
@@ -64,10 +89,19 @@ fn describe(object: Object, position: Position) -> Text {
   "{object.kind.name} #{object.id} at {position}"
 }
 
+fn describe_duplicate(duplicate: Duplicate) -> Text {
+  "{describe(duplicate.object, duplicate.position)} is already at {duplicate.kept_at}"
+}
+
 fn describe_broken(broken: BrokenLink, was_broken: Bool) -> Text {
   source = describe(broken.source.object, broken.source.position)
   note = if was_broken { " (already broken)" } else { "" }
   "{source} links to #{broken.link.id} at {broken.link.position}, but {broken.fault.description}{note}"
+}
+
+fn chunks_and_changes(world: World) -> Text {
+  changed = world.count((_, chunk) => chunk.is_changed())
+  "{chunks(world.size)} ({changed.with_commas()} changed by a player)"
 }
 
 pub fn chunks(count: Int) -> Text { count.with_noun("chunk", "chunks") }
