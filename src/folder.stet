@@ -156,6 +156,23 @@ pub spec fn Folder.gave(self, region: Region, slot: Slot, bytes: [u8]) -> Bool {
   }
 }
 
+// Reads again just the records of `world`'s chunks, whatever state the rest of their file is in.
+pub fn Folder.salvaged_records(self, region: Region) -> Records {
+  var records = List.filled(slot_count, List<u8>())
+  if region.is_same_in(@world, World()) { return records }
+
+  file = io.read(path_of(@path, region))
+  for slot in 0..slot_count {
+    position = region.position_of(slot)
+    chunk = @world.get(position) else continue
+    bytes = sectors.record_at(file, slot)
+    if record.chunk_at(position, bytes) != chunk { fail error_at(@path, :changed) }
+    records[slot] = bytes
+  }
+
+  records
+}
+
 // Notices a region that was added, removed or saved since the folder was opened. That covers those
 // that aren't read again, where a player may just have built something.
 pub fn Folder.check_unchanged(self) {

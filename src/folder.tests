@@ -90,3 +90,15 @@ test "a region that's removed is noticed" {
   io.remove("w/r.0.0.region")
   expect opened.check_unchanged() fails Error { problem: :changed, .. }
 }
+
+test "a salvaged chunk that's changed or damaged afterward is noticed" {
+  put(one_chunk)
+  (salvaged, _) = Folder.salvage("w")
+  match each(0..3) {
+    0 => put(Map.of_pairs([(at(1, 2), Chunk { player_changes: 1 })]))
+    1 => Fs.files["w/r.0.0.region"][17 * 512 + 30] ^= 1
+    else => Fs.files["w/r.0.0.region"].truncate(9)
+  }
+
+  expect salvaged.salvaged_records(Region { x: 0, z: 0 }) fails Error { problem: :changed, .. }
+}

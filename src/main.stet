@@ -53,7 +53,7 @@ type Command =
   | restore(world: cli.File, backup: cli.File, RestoreOptions)
   | check(world: cli.File)  // list the damage, and exit with 1 if there is any
   // fill what's damaged from the first backup that has it
-  | repair(world: cli.File, backups: List<cli.File>)
+  | repair(world: cli.File, backups: List<cli.File>, RepairOptions)
 
 Command is cli.Cli
 
@@ -94,7 +94,19 @@ data RestoreOptions {
 
 RestoreOptions is cli.Cli { area as "--area X,Z X,Z", out as "-o --out FOLDER" }
 
-type Refusal = nothing_to_draw | nothing_to_keep | nothing_to_restore(Rectangle) | nothing_to_repair
+data RepairOptions {
+  out: cli.File?,     // the new folder for the copy. Without it, you only get the report
+  accept_loss: Bool,  // write the copy even if chunks are lost or still in doubt
+}
+
+RepairOptions is cli.Cli { out as "-o --out FOLDER" }
+
+type Refusal =
+  | nothing_to_draw
+  | nothing_to_keep
+  | nothing_to_restore(Rectangle)
+  | nothing_to_repair
+  | loss_not_accepted
 
 Refusal is Shown {
   fn text(self) -> Text {
@@ -103,6 +115,9 @@ Refusal is Shown {
       :nothing_to_keep => "nothing would be kept. Try a lower --min-visit"
       :nothing_to_restore(area) => "the backup has no chunks in {area}"
       :nothing_to_repair => "the repaired world would have no chunks"
+      :loss_not_accepted =>
+        "what's lost or still in doubt might be a home. Leave out --out to see the report, "
+          + "then name more backups or add --accept-loss"
     }
   }
 }
@@ -128,7 +143,7 @@ fn run(command: Command) -> u8 {
     :trim(world, options) => run_trim(world.path(), options)
     :restore(world, backup, options) => run_restore(world.path(), backup.path(), options)
     :check(world) => return run_check(world.path())
-    :repair(world, backups) => run_repair(world.path(), backups)
+    :repair(world, backups, options) => run_repair(world.path(), backups, options)
   }
 
   0
@@ -227,15 +242,23 @@ fn run_check(path: Path) -> u8 {
   if damage.is_empty() { 0 } else { 1 }
 }
 
-fn run_repair(path: Path, backups: [cli.File]) {
+fn run_repair(path: Path, backups: [cli.File], options: RepairOptions) {
   (present, damage) = Folder.salvage(path)
   warn_of_other_files(present)
   var repaired = Repair(present, damage)
   for backup in backups { repaired.fill_from(Folder.salvage(backup.path()).0) }
   if repaired.merged.world.is_empty() { fail Refusal.nothing_to_repair }
 
+  outcome: Text = if options.out is some(out) {
+    if not options.accept_loss and not repaired.is_complete() { fail Refusal.loss_not_accepted }
+    size = repaired.save(out.path())
+    "Wrote {out.text()}: {report.bytes(size)}."
+  } else {
+    "Nothing was written. Add --out FOLDER to write the repaired world."
+  }
+
   Console.print(report.repair_summary(repaired, backups.map(backup => backup.text())))
-  Console.print("Nothing was written. Add --out FOLDER to write the repaired world.")
+  Console.print(outcome)
 }
 
 fn open_to_copy(path: Path) -> Folder {

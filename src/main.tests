@@ -40,6 +40,10 @@ fn is_saved(name: Str, world: World, terrain: Str = "rock") -> Bool {
   files_of(name, world, terrain).all(((path, bytes)) => read_file_bytes(path) == bytes)
 }
 
+fn exists(name: Str) -> Bool {
+  scenarios.main_host().run_function(() => io.exists(system.any_path(name)))
+}
+
 fn printed(lines: [Str]) -> CommandResult { CommandResult { stdout: lines.join("\n") + "\n" } }
 
 fn refusal(message: Str) -> CommandResult {
@@ -778,11 +782,14 @@ test "a repair is refused if sound chunks share an identity, or if it would leav
     with scenarios {
   with_damage(() => {
     put("now", Map.of_pairs([(at(-9, 0), holding([cart]))]))
-    expect run_command("repair now monday")
+    options = each("", "-o new", "-o new --accept-loss")
+    expect run_command("repair now monday {options}")
       == refusal("#3 is already at both -9,0 and 0,0, and a repair changes no sound chunk")
 
     write_file("gone/r.5.5.region", "oops")
-    expect run_command("repair gone monday") == refusal("the repaired world would have no chunks")
+    expect run_command("repair gone monday {options}")
+      == refusal("the repaired world would have no chunks")
+    expect not exists("new")
   })
 }
 
@@ -792,6 +799,80 @@ test "repair warns of the world's other files, and not of a backup's" with scena
     write_file("monday/diary.txt", "")
     expect run_command("repair now monday").stderr
       == "worldtrim: warning: notes.txt isn't a region file, and won't be copied\n"
+  })
+}
+
+test "a repair keeps the sound chunks, and fills each gap from the first backup that can"
+    with scenarios {
+  with_damage(() => {
+    var expected = region_files()
+    expect run_command("repair now monday ./sunday/ monday -o new --accept-loss")
+      == printed([repair_report, "Wrote new: 19.5 KiB."])
+
+    monday = Map.of_pairs([(at(40, 3), Chunk { player_changes: 1, objects: [dog] })])
+    sunday = Map.of_pairs([(at(1, 0), holding([portal(4, 5, at(70, 0))])), (at(39, 3), Chunk {})])
+    var chunks = saved_chunks(survivors(), "rock")
+    for position, bytes in saved_chunks(monday, "old") { chunks[position] = bytes }
+    for position, bytes in saved_chunks(sunday, "older") { chunks[position] = bytes }
+    for (path, bytes) in files_holding("new", chunks) { expected[path] = bytes }
+    expect region_files() == expected
+    expect run_command("check new").exit_code == 0
+  })
+}
+
+test "a sound world is simply copied, and takes nothing from a backup" with scenarios {
+  with_damage(() => {
+    expect run_command("repair w monday -o new") == printed([
+      "Damaged tables: none",
+      "Damaged chunks: none",
+      "Sound: 6 chunks.",
+      "From monday: 0 chunks (0 changed by a player).",
+      "Lost chunks: none",
+      "Slots still in doubt: none",
+      "Objects left out, because they would be duplicated: none",
+      "Broken portals and other links: none",
+      "Wrote new: 28.5 KiB.",
+    ])
+    expect is_saved("new", village())
+  })
+}
+
+fn loss_refusal() -> CommandResult {
+  refusal(
+    "what's lost or still in doubt might be a home. Leave out --out to see the report, "
+      + "then name more backups or add --accept-loss"
+  )
+}
+
+test "one lost chunk needs --accept-loss, until a backup fills it" with scenarios {
+  with_village(() => {
+    put("then", village())
+    flip("w/r.0.0.region", first_record + 30)
+    expect run_command("repair w -o new") == loss_refusal() and not exists("new")
+    expect run_command("repair w then -o new").exit_code == 0 and is_saved("new", village())
+  })
+}
+
+test "one slot in doubt needs --accept-loss, until a backup fills it" with scenarios {
+  with_village(() => {
+    full = Map.of_pairs(List.filled_by(1024, slot => (at(slot % 32, slot / 32), Chunk {})))
+    put("now", full)
+    put("then", full)
+    flip("now/r.0.0.region", 8199)  // This is in the last slot's size.
+    expect run_command("repair now").stdout.contains("Lost chunks: none\nSlots still in doubt: 1\n")
+    expect run_command("repair now -o new") == loss_refusal() and not exists("new")
+    expect run_command("repair now then -o new").exit_code == 0 and is_saved("new", full)
+  })
+}
+
+test "a repair's --out can't be an input or inside one, even a backup that gives nothing"
+    with scenarios {
+  with_damage(() => {
+    name = each("w", "monday", "sunday")
+    expect run_command("repair w monday sunday -o {name}")
+      == refusal("{name} already exists. Choose a new folder for --out")
+    expect run_command("repair w monday sunday -o {name}/new")
+      == refusal("{name}/new is inside {name}. Choose a folder elsewhere for --out")
   })
 }
 

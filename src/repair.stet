@@ -2,7 +2,10 @@
 import ./damage { Damage }
 import ./folder { Folder }
 import ./geometry { Position }
-import ./region { slot_count }
+import ./output
+import ./region { Region, slot_count }
+import ./restore
+import ./sectors { Records }
 import ./unique_world { Duplicate, UniqueWorld }
 
 pub type Repair {
@@ -54,4 +57,25 @@ pub fn Repair.slots_in_doubt(self) -> Int {
   }
 
   count
+}
+
+pub fn Repair.is_complete(self) -> Bool { @lost_chunks().is_empty() and @slots_in_doubt() == 0 }
+
+// Returns the size of the copy, in bytes.
+pub fn Repair.save(self, out: Path) -> Int {
+  var sources: List<read Folder> = [@present]
+  for backup in @backups { sources.push(backup) }
+  output.save(out, @merged.world, sources, region => @records(region))
+}
+
+fn Repair.records(self, region: Region) -> Records {
+  var records = @present.salvaged_records(region)
+  for backup in @backups {
+    for slot, saved in backup.salvaged_records(region) {
+      if saved.is_empty() { continue }
+      records[slot] = restore.restored_record(saved, @merged.world[region.position_of(slot)])
+    }
+  }
+
+  records
 }

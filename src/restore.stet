@@ -78,7 +78,7 @@ fn merged_records(
   records
 }
 
-fn restored_record(saved: [u8], chunk: Chunk) -> List<u8> {
+pub fn restored_record(saved: [u8], chunk: Chunk) -> List<u8> {
   claim is_restored_from(result, saved)
   claim folder.is_record_of(chunk, record.decode(saved).position, result)
 
@@ -87,7 +87,7 @@ fn restored_record(saved: [u8], chunk: Chunk) -> List<u8> {
 }
 
 // The terrain is the same, and so is every other byte unless an object was left out.
-spec fn is_restored_from(bytes: [u8], saved: [u8]) -> Bool {
+pub spec fn is_restored_from(bytes: [u8], saved: [u8]) -> Bool {
   record.decode(bytes) returns restored
     and record.decode(saved) returns original
     and restored.terrain == original.terrain
