@@ -876,6 +876,104 @@ test "a repair's --out can't be an input or inside one, even a backup that gives
   })
 }
 
+test "a generated world with an overwritten file is repaired from two backups" with scenarios {
+  with_village(() => {
+    expect run_command("generate --out world --seed 5 --days 30 --players 2 --radius 20")
+      == printed(["Wrote world: 1,139 chunks, 2.5 MiB."])
+    expect run_command("generate --out early --seed 5 --days 4 --players 2 --radius 20")
+      == printed(["Wrote early: 495 chunks, 988.0 KiB."])
+    expect run_command("generate --out late --seed 5 --days 14 --players 2 --radius 20")
+      == printed(["Wrote late: 798 chunks, 1.6 MiB."])
+
+    write_file("world/r.-1.0.region", "oops\n")
+    expect run_command("check world") == found_damage([
+      "Damaged tables: 1",
+      "  r.-1.0.region",
+      "Damaged chunks: none",
+      "Sound: 801 chunks.",
+    ])
+
+    write_file("late/r.0.0.region", "WTR1")
+    expect run_command("repair world late early") == printed([
+      "Damaged tables: 1",
+      "  r.-1.0.region",
+      "Damaged chunks: none",
+      "Sound: 801 chunks.",
+      "From late: 153 chunks (13 changed by a player).",
+      "From early: 0 chunks (0 changed by a player).",
+      "Lost chunks: none",
+      "Slots still in doubt: 871",
+      "Objects left out, because they would be duplicated: 2",
+      "  cart #8 at -3,0 is already at 4,14",
+      "  pet #3 at -4,2 is already at 6,14",
+      "Broken portals and other links: 3",
+      "  portal #24 at -5,-11 links to #23 at -2,0, but that object isn't there",
+      "  portal #18 at -9,-7 links to #17 at -1,2, but that object isn't there",
+      "  portal #21 at 2,0 links to #20 at -6,3, but that object isn't there",
+      only_reported,
+    ])
+    expect run_command("repair world early late --out fixed") == loss_refusal()
+      and not exists("fixed")
+    expect run_command("repair world early late --out fixed --accept-loss") == printed([
+      "Damaged tables: 1",
+      "  r.-1.0.region",
+      "Damaged chunks: none",
+      "Sound: 801 chunks.",
+      "From early: 74 chunks (5 changed by a player).",
+      "From late: 79 chunks (1 changed by a player).",
+      "Lost chunks: none",
+      "Slots still in doubt: 871",
+      "Objects left out, because they would be duplicated: 4",
+      "  cart #8 at -3,0 is already at 4,14",
+      "  pet #7 at -2,1 is already at 12,16",
+      "  pet #3 at -4,2 is already at 6,14",
+      "  cart #4 at -4,2 is already at 4,-6",
+      "Broken portals and other links: 4",
+      "  portal #24 at -5,-11 links to #23 at -2,0, but that object isn't there",
+      "  portal #18 at -9,-7 links to #17 at -1,2, but that object isn't there",
+      "  portal #13 at -4,9 links to #12 at -6,0, but that object isn't there",
+      "  portal #21 at 2,0 links to #20 at -6,3, but that object isn't there",
+      "Wrote fixed: 2.0 MiB.",
+    ])
+    expect run_command("check fixed")
+      == printed(["Damaged tables: none", "Damaged chunks: none", "Sound: 954 chunks."])
+    for name in ["r.-1.-1.region", "r.0.-1.region", "r.0.0.region"] {
+      expect read_file_bytes("fixed/{name}") == read_file_bytes("world/{name}")
+    }
+  })
+}
+
+test "a repair fails if the world or any backup changes before the copy is finished"
+    with scenarios {
+  with_damage(() => {
+    put("spare", Map.of_pairs([(at(99, 99), Chunk {})]))
+    name = each("now", "monday", "spare")  // Nothing is taken from the last.
+    operation = each(1..=240)
+    input_files = region_files().size
+    (outcome, copied) = sim.pause_at_file_operation(
+      operation,
+      1m,
+      () => run_command("repair now monday spare -o new --accept-loss"),
+      _ => {
+        so_far = region_files().size - input_files
+        put(name, Map.of_pairs([(at(500, 500), Chunk { player_changes: 1 })]))
+        so_far
+      },
+    )
+
+    if operation == 240 { expect copied is none }  // So no operation was left out.
+
+    // With one of its two files written, it has read every folder and has yet to look again.
+    if copied == 1 or outcome.exit_code != 0 {
+      expect outcome
+        == refusal("{name}: it changed while it was being read. Stop the game and try again")
+      expect region_files().size == input_files + 1
+    } else if copied == 0 and name == "now" {
+      expect read_file_bytes("new/r.15.15.region") == read_file_bytes("now/r.15.15.region")
+    }
+  })
+}
+
 // ## Every command that writes
 
 table Writer | arguments: Str {
@@ -883,6 +981,7 @@ table Writer | arguments: Str {
   trim_less  | "trim w -o new --margin 9"
   generate   | "generate -o new --radius 0 --days 1"
   restore    | "restore w w --area 0,0 1,1 -o new"
+  repair     | "repair w w -o new"
 }
 
 test "whatever fails, the new folder is whole or missing" with scenarios {
@@ -944,6 +1043,8 @@ test "no command harms its input, whatever a killed run left and however it's na
         "trim {input} -o new",
         "restore {input} w --area -9,-9 9,9 -o new",
         "restore w {input} --area -9,-9 9,9 -o new",
+        "repair {input} -o new --accept-loss",
+        "repair w w {input} -o new",
       )
     )
     expect before.keys().filter(name => read_file_bytes(name) != before[name]) == []
