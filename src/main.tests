@@ -6,6 +6,7 @@ import server/scenarios {
   CommandResult, check_all_or_nothing, check_concurrent, read_file_bytes, run_command, write_file,
 }
 import ./samples { at, files_holding, files_of, holding, portal, saved_chunks }
+import ./slow_repair as model { Sketch }
 import ./world { Chunk, Link, Object, World }
 
 // A home, its garden, a lookout, and the far end of its portal.
@@ -971,6 +972,48 @@ test "a repair fails if the world or any backup changes before the copy is finis
     } else if copied == 0 and name == "now" {
       expect read_file_bytes("new/r.15.15.region") == read_file_bytes("now/r.15.15.region")
     }
+  })
+}
+
+// ## check and repair, against a plain model
+
+test "check matches a plain model, and passes just the worlds that open" (now: Sketch)
+    with scenarios {
+  files = now.files("now")
+  found = model.examine(files, "now")
+  is_sound = found.tables.is_empty() and found.damaged.is_empty()
+  with_village(() => {
+    for path, bytes in files { write_file(path, bytes) }
+    expect run_command("check now")
+      == if is_sound { printed(found.report()) } else { found_damage(found.report()) }
+    expect (run_command("map now --area 0,0 0,0").exit_code == 0) == is_sound
+  })
+}
+
+test "a repair's files and report match a plain model" (now: Sketch, first: Sketch, second: Sketch)
+    with scenarios {
+  var files = now.files("now")
+  for path, bytes in first.files("first") { files[path] = bytes }
+  for path, bytes in second.files("second") { files[path] = bytes }
+  expected = model.repair(files, "now", ["first", "second"])
+  with_village(() => {
+    for path, bytes in files { write_file(path, bytes) }
+    var expected_files = region_files()
+    consent = each("", "--accept-loss")
+    outcome = run_command("repair now first second -o new {consent}")
+    if expected.chunks.is_empty() {
+      expect outcome == refusal("the repaired world would have no chunks")
+    } else if expected.has_loss and consent == "" {
+      expect outcome == loss_refusal()
+    } else {
+      saved = files_holding("new", expected.chunks)
+      size = report.bytes(saved.sum(((_, bytes)) => bytes.size))
+      expect outcome == printed([expected.report.join("\n"), "Wrote new: {size}."])
+      expect run_command("check new").exit_code == 0
+      for (path, bytes) in saved { expected_files[path] = bytes }
+    }
+
+    expect region_files() == expected_files
   })
 }
 
