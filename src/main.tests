@@ -779,6 +779,16 @@ test "without --out, repair only reports what each backup fills, and what's lost
   })
 }
 
+test "within a backup, the object that's first by file name survives, and lists go that way too"
+    with scenarios {
+  with_village(() => {
+    put("then", Map.of_pairs([(at(64, 0), holding([dog])), (at(320, 0), holding([dog, dog]))]))
+    for name in ["2.0", "10.0"] { write_file("now/r.{name}.region", "") }
+    expect run_command("repair now then").stdout
+      .contains("  pet #8 at 320,0 is already at 320,0\n  pet #8 at 64,0 is already at 320,0\n")
+  })
+}
+
 test "a repair is refused if sound chunks share an identity, or if it would leave no chunks"
     with scenarios {
   with_damage(() => {

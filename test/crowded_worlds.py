@@ -1,5 +1,5 @@
 #!/usr/bin/env python3
-"""Checks that the built program, $PROGRAM, stays quick when a world is crowded.
+"""Checks that the built program, $PROGRAM, stays quick when a world is crowded or wrecked.
 
 Each command needs about a second. One that compared every pair of things would need minutes.
 """
@@ -76,6 +76,26 @@ def check_pets():
     assert "other links: none" in run("restore pets pets --area 0,0 0,0")
 
 
+def check_greedy_table():
+    """Each of a table's entries names all 256 MiB of its file, which is sparse."""
+    os.mkdir("greedy")
+    table = struct.pack(">II", 17, 2**28) * 1024
+    for x in range(8):
+        with open(f"greedy/r.{x}.0.region", "wb") as file:
+            file.write(b"WTR1" + checksum(table) + table)
+            file.truncate(17 * 512 + 2**28)
+    assert "Lost chunks: 8,191\n" in run("repair greedy hut --out greedy.new --accept-loss")
+    shutil.rmtree("greedy")
+
+
+def check_emptied_files():
+    os.mkdir("emptied")
+    for x in range(40_000):
+        pathlib.Path("emptied", f"r.{x}.0.region").touch()
+    assert "in doubt: 40,959,999\n" in run("repair emptied hut --out emptied.new --accept-loss")
+    shutil.rmtree("emptied")
+
+
 check_pets()
 ids = range(1, 600_000, 2)
 check_portals("paired", [portal(i, i + 1, 9) for i in ids], [portal(i + 1, i, 0) for i in ids], "none")
@@ -90,3 +110,6 @@ length = 200_000
 check_margin("road", [(0, i) for i in range(length)], [(length + 1, i) for i in range(length)], length)
 slope = [(i, length - i) for i in range(length)]
 check_margin("slope", slope, [(x + length + 1, z + length) for x, z in slope], length)
+write_world("hut", [(0, 0, 1, [])])
+check_greedy_table()
+check_emptied_files()

@@ -1,5 +1,5 @@
 #!/usr/bin/env python3
-"""Trims and restores a world of a few hundred MiB with the built program, $PROGRAM.
+"""Trims, restores and repairs a world of a few hundred MiB with the built program, $PROGRAM.
 
 The results are checked by a separate reader of FORMAT.md, which shares no code with the tool.
 """
@@ -88,6 +88,38 @@ def check_restore(world, backup):
     assert broken and broken == set(map(int, re.findall(r"#(\d+) \S+ \S+ links to", report)))
 
 
+def check_repair(world, backup):
+    """Flips a bit in every third record. Some files also lose their ends, or their tables' checksums."""
+    os.mkdir("damaged")
+    sound, bad_tables = dict(world), set()
+    for index, path in enumerate(sorted(pathlib.Path("world").iterdir())):
+        x, z = map(int, path.name.split(".")[1:3])
+        file = bytearray(path.read_bytes())
+        end = (len(file) + 17 * 512) // 2 if index % 3 == 0 else len(file)
+        for slot, (sector, size) in enumerate(struct.iter_unpack(">II", file[8:8200])):
+            if size and slot % 3 == 0:
+                file[sector * 512 + slot % size] ^= 1 << slot % 8
+            if size and (slot % 3 == 0 or sector * 512 + size > end):
+                del sound[x * 32 + slot % 32, z * 32 + slot // 32]
+        if index % 2 == 0:
+            file[4] ^= 1
+            bad_tables.add((x, z))
+        pathlib.Path("damaged", path.name).write_bytes(file[:end])
+
+    report = run("repair damaged backup --out repaired --accept-loss")
+    repaired = read_world("repaired")
+    taken = {(x, z) for x, z in backup.keys() - sound if (x, z) in world or (x // 32, z // 32) in bad_tables}
+    assert taken and repaired.keys() == sound.keys() | taken
+    assert all(bytes(repaired[position].record) == bytes(sound[position].record) for position in sound)
+    assert all(repaired[position].terrain == backup[position].terrain for position in taken)
+    assert len({item.id for _, item in objects_in(repaired)}) == len(objects_in(repaired))
+
+    lost = sum((x // 32, z // 32) not in bad_tables for x, z in world.keys() - repaired)
+    in_doubt = 1024 * len(bad_tables) - sum((x // 32, z // 32) in bad_tables for x, z in repaired)
+    assert f"Lost chunks: {lost:,}\n" in report and f"Slots still in doubt: {in_doubt:,}\n" in report
+    assert f"Sound: {len(repaired):,} chunks." in run("check repaired")
+
+
 run("generate --out world --radius 250 --players 6 --days 90")
 run("generate --out earlier --radius 250 --players 6 --days 10")
 run("trim earlier --out backup")
@@ -95,3 +127,4 @@ present = read_world("world")
 assert len(present) > 100_000
 check_trim(present)
 check_restore(present, read_world("backup"))
+check_repair(present, read_world("backup"))

@@ -53,12 +53,26 @@ expect_exit 1 "$PROGRAM" trim linked --out copy
 expect_text err 'linked/r.0.0.region'
 [ ! -e copy ]
 
+# A file that can't be read isn't damage, even in a backup that isn't needed.
+expect_exit 1 "$PROGRAM" check linked
+expect_text err 'linked/r.0.0.region'
+[ ! -s out ]
+expect_exit 1 "$PROGRAM" repair small linked --out copy
+expect_text err 'linked/r.0.0.region'
+[ ! -e copy ]
+
 # Only Linux can tell that the game still has a file open.
 if [ "$(uname)" = Linux ]; then
   expect_exit 1 "$PROGRAM" trim small --out copy 3>> small/r.0.0.region
   expect_text err 'small/r.0.0.region: another program has it open for writing'
   [ ! -e copy ]
   expect_exit 0 "$PROGRAM" map small 3>> small/r.0.0.region
+  expect_exit 0 "$PROGRAM" check small 3>> small/r.0.0.region
+  for name in small world; do
+    expect_exit 1 "$PROGRAM" repair small world --out copy 3>> $name/r.0.0.region
+    expect_text err "$name/r.0.0.region: another program has it open for writing"
+    [ ! -e copy ]
+  done
 fi
 
 expect_exit 1 "$PROGRAM" trim missing --out small
