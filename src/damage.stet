@@ -1,9 +1,9 @@
 // Tells a region file's sound chunks from its damage. NOTES.md defines both.
 import ./geometry { Position }
 import ./record
-import ./region { Region, slot_count }
+import ./region { Region, Slot, slot_count, slot_of }
 import ./sectors
-import ./world { World }
+import ./world { Chunk, World }
 
 // The slots in doubt aren't listed, since even an empty file has 1,024 of them.
 pub data Damage { tables: Set<Region> = Set(), chunks: Set<Position> = Set() }
@@ -21,8 +21,21 @@ pub fn Damage.add(edit self, other: Damage) {
   @chunks.add_all(other.chunks)
 }
 
+pub spec fn sound_chunk(region: Region, file: [u8], slot: Slot) -> Chunk? {
+  record.chunk_at(region.position_of(slot), sectors.record_at(file, slot))
+}
+
+// The other commands accept a file just when this is true. See `folder.read_region`.
+pub spec fn is_undamaged(region: Region, file: [u8]) -> Bool {
+  sectors.is_sound(file) and every slot in 0..slot_count {
+    sectors.is_vacant(file, slot) or sound_chunk(region, file, slot) is not none
+  }
+}
+
 // Returns the file's sound chunks and its damage, both in slot order.
 pub fn survey(region: Region, file: [u8]) -> (World, Damage) {
+  claim result.1.is_empty() == is_undamaged(region, file)
+
   sound = sound_chunks(region, file)
   if sectors.is_table_intact(file, slot => sound.has(region.position_of(slot))) {
     damaged = damaged_chunks(region, file, sound)
@@ -33,8 +46,21 @@ pub fn survey(region: Region, file: [u8]) -> (World, Damage) {
 }
 
 fn sound_chunks(region: Region, file: [u8]) -> World {
+  claim every position, _ in result { Region.containing(position) == region }
+  claim every slot in 0..slot_count {
+    result.get(region.position_of(slot)) == sound_chunk(region, file, slot)
+  }
+
   var sound = World()
   for slot in 0..slot_count {
+    invariant every position, _ in sound {
+      Region.containing(position) == region and slot_of(position) < slot
+    }
+
+    invariant every done in 0..slot {
+      sound.get(region.position_of(done)) == sound_chunk(region, file, done)
+    }
+
     position = region.position_of(slot)
     sound[position] = record.chunk_at(position, sectors.record_at(file, slot)) else continue
   }
@@ -43,8 +69,23 @@ fn sound_chunks(region: Region, file: [u8]) -> World {
 }
 
 fn damaged_chunks(region: Region, file: [u8], sound: World) -> Set<Position> {
+  claim every position: Position {
+    result.has(position)
+      == (Region.containing(position) == region
+        and sectors.has_entry(file, slot_of(position))
+        and not sound.has(position))
+  }
+
   var damaged = Set<Position>()
   for slot in 0..slot_count {
+    invariant every position: Position {
+      damaged.has(position)
+        == (Region.containing(position) == region
+          and slot_of(position) < slot
+          and sectors.has_entry(file, slot_of(position))
+          and not sound.has(position))
+    }
+
     position = region.position_of(slot)
     if sectors.has_entry(file, slot) and not sound.has(position) { damaged.add(position) }
   }

@@ -3,7 +3,7 @@ import file_details
 import file_trees
 import io
 import system { FileTime }
-import ./damage { Damage, survey }
+import ./damage { Damage, is_undamaged, survey }
 import ./geometry { Position }
 import ./record
 import ./region { Region, Slot, extension, slot_count, slot_of }
@@ -88,15 +88,24 @@ pub fn Folder.open(path: Path) -> Folder {
 
 // Reads past damage. The folder's world has just the sound chunks, by file name and then by slot.
 pub fn Folder.salvage(path: Path) -> (Folder, Damage) {
+  claim if succeeds { result.1.is_empty() == are_all_undamaged() }
+
   (files, other_names) = list_world(path)
   var world = World(), damage = Damage {}
   for region, _ in files {
+    invariant damage.is_empty() == are_all_undamaged()
+
     (chunks, found) = survey(region, io.read(path_of(path, region)))
     add_chunks(edit world, chunks)
     damage.add(found)
   }
 
   (Folder { path, world, other_names, files }, damage)
+}
+
+// Whether the other commands would accept each file that has been surveyed.
+pub spec fn are_all_undamaged() -> Bool {
+  every survey(region, file) returned _ { is_undamaged(region, file) }
 }
 
 fn list_world(path: Path) -> (Map<Region, Stamp>, List<Text>) {
@@ -210,6 +219,11 @@ pub fn chunks_in(region: Region, records: Records) -> World fails Problem {
     if are_records_of(world, region, records) { succeeds }
   }
 
+  claim succeeds or any slot in 0..slot_count {
+    not records[slot].is_empty()
+      and record.chunk_at(region.position_of(slot), records[slot]) is none
+  }
+
   var chunks = World()
   for slot, bytes in records {
     invariant every position, _ in chunks {
@@ -240,6 +254,9 @@ fn read_region(folder: Path, region: Region) -> (Records, World) {
   claim if succeeds {
     every position, _ in result.1 { Region.containing(position) == region }
   }
+
+  // It accepts just the files in which `survey` finds no damage.
+  claim every io.read(_, _) returned file { succeeds == is_undamaged(region, file) }
 
   path = path_of(folder, region)
   file = io.read(path)

@@ -237,6 +237,11 @@ fn run_restore(world_path: Path, backup_path: Path, options: RestoreOptions) {
 }
 
 fn run_check(path: Path) -> u8 {
+  claim never uses files except [files.read]
+  claim if succeeds {
+    result == if folder.are_all_undamaged() { 0 } else { 1 }
+  }
+
   (source, damage) = Folder.salvage(path)
   Console.print(report.check_summary(source.world, damage))
   if damage.is_empty() { 0 } else { 1 }

@@ -2,6 +2,7 @@
 import file_trees
 import io
 import system
+import ./damage
 import ./folder { Folder, are_records_of }
 import ./region { Region }
 import ./sectors { Records }
@@ -110,4 +111,10 @@ fn is_as_planned(region: Region, records: Records, world: World) -> Bool {
 
   chunks = folder.chunks_in(region, records) catch _ { return false }
   region.is_same_in(world, chunks)
+}
+
+// `check` finds no damage in a file that's made of such records.
+pub proof fn passes_check(world: World, region: Region, records: Records) {
+  require are_records_of(world, region, records)
+  claim if sectors.encode(records) returns file { damage.survey(region, file).1.is_empty() }
 }

@@ -64,6 +64,12 @@ pub fn decode(bytes: [u8]) -> Record fails Damage {
 
 // Returns the chunk, if these bytes are a valid record of that very position.
 pub fn chunk_at(position: Position, bytes: [u8]) -> Chunk? {
+  claim if decode(bytes) returns found and found.position == position {
+    result == found.chunk
+  } else {
+    result is none
+  }
+
   // The position comes before the checksum, since each entry of a damaged table may point to most
   // of its file.
   var input = cursor.new(bytes)

@@ -36,11 +36,15 @@ pub spec fn holds(file: [u8], slot: Int, record: [u8]) -> Bool {
       or (table_end <= start and start + size <= file.size and file[start..start + size] == record))
 }
 
-pub spec fn is_sound(file: [u8]) -> Bool {
+pub spec fn is_sound(file: [u8]) -> Bool { is_sealed(file) and are_apart(file, slot_count) }
+
+// Whether a table that can be trusted says that the slot has no chunk.
+pub spec fn is_vacant(file: [u8], slot: Int) -> Bool { is_sealed(file) and holds(file, slot, []) }
+
+pub spec fn is_sealed(file: [u8]) -> Bool {
   file.size >= table_end
     and file.starts_with(magic)
     and number_at(file, checksum_offset) == crc.crc32_of(0, file[table_offset..table_end])
-    and are_apart(file, slot_count)
 }
 
 // Whether the records of the first few slots lie after the header, each in sectors of its own.
@@ -184,6 +188,11 @@ fn table_checksum(file: [u8]) -> u32 {
 // The bytes that the slot's entry points to, whatever state the rest of the table is in. There are
 // none unless they all lie between the header and the end of the file.
 pub fn record_at(file: [u8], slot: Slot) -> [u8] {
+  claim result.is_empty() or holds(file, slot, result)
+  claim every record: List<u8> {
+    if holds(file, slot, record) { result == record }
+  }
+
   if not has_entry(file, slot) { return [] }
 
   start = Int(file.load_be32(entry_offset(slot))) * sector_size
@@ -200,11 +209,24 @@ pub fn has_entry(file: [u8], slot: Slot) -> Bool {
 // Whether the table is all there and matches its checksum, and gives no sector to two of the slots
 // that count.
 pub fn is_table_intact(file: [u8], counts: fn(Slot) -> Bool) -> Bool {
+  claim if result { is_sealed(file) }
+  claim if is_sound(file) { result }
+  spec all_count = every slot in 0..slot_count {
+    if has_entry(file, slot) { counts(slot) and not record_at(file, slot).is_empty() }
+  }
+
+  claim if result and all_count { is_sound(file) }
+
   if file.size < table_end or not file.starts_with(magic) { return false }
   if file.load_be32(checksum_offset) != table_checksum(file) { return false }
 
   var is_used = List.filled(file.size.ceil_div(sector_size), false)
   for slot in 0..slot_count {
+    invariant if all_count { are_apart(file, slot) }
+    invariant every sector in 0..is_used.size {
+      if is_used[sector] or all_count { is_used[sector] == is_taken(file, slot, sector) }
+    }
+
     size = record_at(file, slot).size
     if size == 0 or not counts(slot) { continue }
 
