@@ -17,8 +17,16 @@ pub fn Damage.covers(self, position: Position) -> Bool {
 }
 
 pub fn Damage.add(edit self, other: Damage) {
+  claim @includes(old self) and @includes(other)
+
   @tables.add_all(other.tables)
   @chunks.add_all(other.chunks)
+}
+
+pub spec fn Damage.includes(self, other: Damage) -> Bool {
+  every position: Position {
+    if other.covers(position) { @covers(position) }
+  }
 }
 
 pub spec fn sound_chunk(region: Region, file: [u8], slot: Slot) -> Chunk? {
@@ -32,8 +40,19 @@ pub spec fn is_undamaged(region: Region, file: [u8]) -> Bool {
   }
 }
 
+// Whether these are exactly the file's sound chunks, and the damage covers every other slot that
+// might have had one.
+pub spec fn accounts_for(region: Region, file: [u8], sound: World, damage: Damage) -> Bool {
+  every slot in 0..slot_count {
+    position = region.position_of(slot)
+    sound.get(position) == sound_chunk(region, file, slot)
+      and (sound.has(position) or damage.covers(position) or sectors.is_vacant(file, slot))
+  }
+}
+
 // Returns the file's sound chunks and its damage, both in slot order.
 pub fn survey(region: Region, file: [u8]) -> (World, Damage) {
+  claim accounts_for(region, file, result.0, result.1)
   claim result.1.is_empty() == is_undamaged(region, file)
 
   sound = sound_chunks(region, file)

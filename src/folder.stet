@@ -3,7 +3,7 @@ import file_details
 import file_trees
 import io
 import system { FileTime }
-import ./damage { Damage, is_undamaged, survey }
+import ./damage { Damage, accounts_for, is_undamaged, survey }
 import ./geometry { Position }
 import ./record
 import ./region { Region, Slot, extension, slot_count, slot_of }
@@ -89,13 +89,29 @@ pub fn Folder.open(path: Path) -> Folder {
 // Reads past damage. The folder's world has just the sound chunks, by file name and then by slot.
 pub fn Folder.salvage(path: Path) -> (Folder, Damage) {
   claim if succeeds { result.1.is_empty() == are_all_undamaged() }
+  claim if succeeds { result.0.path == path }
+
+  // Every region file is read, and none of its sound chunks or its damage is left out.
+  claim if succeeds {
+    last io.list_names(path) returned names and every name in names {
+      if name.lower_ascii().ends_with(extension) {
+        Region.from_file_name(name) is some(region)
+          and was_salvaged(path, region, result.0.world, result.1)
+      }
+    }
+  }
 
   (files, other_names) = list_world(path)
   var world = World(), damage = Damage {}
   for region, _ in files {
     invariant damage.is_empty() == are_all_undamaged()
+    invariant every position, _ in world {
+      files.has(Region.containing(position)) and not _rest.has(Region.containing(position))
+    }
 
-    (chunks, found) = survey(region, io.read(path_of(path, region)))
+    invariant every done, _ in files { _rest.has(done) or was_salvaged(path, done, world, damage) }
+
+    (chunks, found) = salvage_region(path, region)
     add_chunks(edit world, chunks)
     damage.add(found)
   }
@@ -106,6 +122,17 @@ pub fn Folder.salvage(path: Path) -> (Folder, Damage) {
 // Whether the other commands would accept each file that has been surveyed.
 pub spec fn are_all_undamaged() -> Bool {
   every survey(region, file) returned _ { is_undamaged(region, file) }
+}
+
+spec fn was_salvaged(folder: Path, region: Region, world: World, damage: Damage) -> Bool {
+  any salvage_region(from, which) returned found {
+    from == folder
+      and which == region
+      and (every slot in 0..slot_count {
+        world.get(region.position_of(slot)) == found.0.get(region.position_of(slot))
+      })
+      and damage.includes(found.1)
+  }
 }
 
 fn list_world(path: Path) -> (Map<Region, Stamp>, List<Text>) {
@@ -133,6 +160,11 @@ fn add_chunks(edit world: World, chunks: World) {
   }
 
   for position, chunk in chunks { world[position] = chunk }
+}
+
+// Whether both are the same folder, with the stamps that `check_unchanged` goes by.
+pub spec fn Folder.is_same_listing(self, other: Folder) -> Bool {
+  @path == other.path and identical(@files, other.files)
 }
 
 // The same folder, remembering only some of its chunks.
@@ -167,11 +199,29 @@ pub spec fn Folder.gave(self, region: Region, slot: Slot, bytes: [u8]) -> Bool {
 
 // Reads again just the records of `world`'s chunks, whatever state the rest of their file is in.
 pub fn Folder.salvaged_records(self, region: Region) -> Records {
+  claim if succeeds { are_records_of(@world, region, result) }
+  claim if succeeds {
+    every slot in 0..slot_count {
+      result[slot].is_empty()
+        or (last io.read(path_of(@path, region), _) returned file
+          and sectors.holds(file, slot, result[slot]))
+    }
+  }
+
   var records = List.filled(slot_count, List<u8>())
   if region.is_same_in(@world, World()) { return records }
 
   file = io.read(path_of(@path, region))
   for slot in 0..slot_count {
+    invariant every left in slot..slot_count { records[left].is_empty() }
+    invariant every done in 0..slot {
+      is_record_of(@world.get(region.position_of(done)), region.position_of(done), records[done])
+    }
+
+    invariant every done in 0..slot {
+      records[done].is_empty() or sectors.holds(file, done, records[done])
+    }
+
     position = region.position_of(slot)
     chunk = @world.get(position) else continue
     bytes = sectors.record_at(file, slot)
@@ -263,6 +313,19 @@ fn read_region(folder: Path, region: Region) -> (Records, World) {
   records = sectors.decode(file) catch damage { fail error_at(path, :bad_table(damage)) }
   chunks = chunks_in(region, records) catch problem { fail error_at(path, problem) }
   (records, chunks)
+}
+
+fn salvage_region(folder: Path, region: Region) -> (World, Damage) {
+  claim if succeeds {
+    last io.read(path_of(folder, region), _) returned file
+      and accounts_for(region, file, result.0, result.1)
+  }
+
+  claim if succeeds {
+    every position, _ in result.0 { Region.containing(position) == region }
+  }
+
+  survey(region, io.read(path_of(folder, region)))
 }
 
 fn path_of(folder: Path, region: Region) -> Path { "{folder}/{region.file_name()}" }

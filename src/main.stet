@@ -41,6 +41,14 @@ claim before output.save(_, _, sources, _) {
   }
 }
 
+claim before output.save(_, _, sources, _) { has_every_salvaged(sources) }
+
+spec fn has_every_salvaged(sources: [read Folder]) -> Bool {
+  every Folder.salvage(_) returned salvaged {
+    any source in sources { source.is_same_listing(salvaged.0) }
+  }
+}
+
 const default_margin = 4
 const default_min_visit = 5m
 
@@ -248,10 +256,44 @@ fn run_check(path: Path) -> u8 {
 }
 
 fn run_repair(path: Path, backups: [cli.File], options: RepairOptions) {
+  claim if options.out is none { file_trees.save_tree_with never called }
+  claim if succeeds and options.out is some(out) { Repair.save(out: out.path()) returned _ }
+  claim if fails { Console.print never called }
+
+  // A copy with no chunks would have no files, and wouldn't pass `check`.
+  claim before output.save(_, saved, _, _) { has_unique_ids(saved) and not saved.is_empty() }
+
+  // No sound chunk is lost or changed, and nothing else is lost without consent.
+  claim before output.save(_, saved, _, _) {
+    any Folder.salvage(from) returned found {
+      from == path
+        and (every position, chunk in found.0.world { saved.get(position) == chunk })
+        and every position: Position {
+          if found.1.covers(position) { saved.has(position) or options.accept_loss }
+        }
+    }
+  }
+
+  claim before output.save(_, _, sources, _) { has_every_salvaged(sources) }
+
+  // The bytes that are kept come from the world that the user named.
+  claim before Repair.save(repaired, _) {
+    any Folder.salvage(from) returned found {
+      from == path and identical(repaired.present, found.0)
+    }
+  }
+
   (present, damage) = Folder.salvage(path)
   warn_of_other_files(present)
+  spec as_read = (present, damage)
   var repaired = Repair(present, damage)
-  for backup in backups { repaired.fill_from(Folder.salvage(backup.path()).0) }
+  for backup in backups {
+    invariant identical((repaired.present, repaired.damage), as_read)
+    invariant every Folder.salvage(_) returned salvaged { repaired.has_input(salvaged.0) }
+
+    repaired.fill_from(Folder.salvage(backup.path()).0)
+  }
+
   if repaired.merged.world.is_empty() { fail Refusal.nothing_to_repair }
 
   outcome: Text = if options.out is some(out) {

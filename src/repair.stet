@@ -3,10 +3,11 @@ import ./damage { Damage }
 import ./folder { Folder }
 import ./geometry { Position }
 import ./output
-import ./region { Region, slot_count }
+import ./region { Region, slot_count, slot_of }
 import ./restore
 import ./sectors { Records }
-import ./unique_world { Duplicate, UniqueWorld }
+import ./unique_world { Duplicate, UniqueWorld, has_unique_ids }
+import ./world { World }
 
 pub type Repair {
   pub readonly present: Folder,
@@ -15,6 +16,15 @@ pub type Repair {
   pub readonly backups: List<Folder>,
   pub readonly merged: UniqueWorld,
 }
+  // Every sound chunk is kept, and no backup's takes its place.
+  claim every position, chunk in @present.world { @merged.world.get(position) == chunk }
+  claim every backup in @backups {
+    every position, _ in backup.world { not @present.world.has(position) }
+  }
+  // Nothing is added, except where there's damage.
+  claim every position, _ in @merged.world {
+    @present.world.has(position) or @damage.covers(position)
+  }
 
 // Two objects in sound chunks share an identity, and a repair may change neither.
 pub data AlreadyDuplicated { duplicate: Duplicate }
@@ -28,8 +38,17 @@ pub AlreadyDuplicated is Shown {
 
 // Starts with the world's sound chunks, so that their objects are the ones that survive.
 pub fn Repair.new(take present: Folder, take damage: Damage) -> Repair fails AlreadyDuplicated {
+  claim if has_unique_ids((old present).world) { succeeds }
+
   var merged = UniqueWorld()
   for position, chunk in present.world {
+    invariant merged.duplicates.is_empty()
+    invariant every other: Position {
+      merged.world.get(other) == if _rest.has(other) { none } else { present.world.get(other) }
+    }
+
+    // Only other chunks of the same world have been added.
+    prove if has_unique_ids(present.world) { unique_world.are_new(chunk.objects, merged.world) }
     merged.add(position, chunk)
     if merged.duplicates.first() is some(duplicate) { fail AlreadyDuplicated { duplicate } }
   }
@@ -39,9 +58,41 @@ pub fn Repair.new(take present: Folder, take damage: Damage) -> Repair fails Alr
 
 // Takes the chunks that are still needed, and nothing else.
 pub fn Repair.fill_from(edit self, backup: Folder) {
+  claim every position: Position {
+    if @damage.covers(position)
+        and not (old @merged.world).has(position)
+        and backup.world.get(position) is some(chunk) {
+      @merged.accounts_for(position, chunk)
+    } else {
+      @merged.world.get(position) == (old @merged.world).get(position)
+    }
+  }
+
+  claim every other: Folder {
+    if (old self).has_input(other) { @has_input(other) }
+  }
+
+  claim @has_input(backup)
+
   taken = backup.only(position => @damage.covers(position) and not @merged.world.has(position))
-  for position, chunk in taken.world { @merged.add(position, chunk) }
+  for position, chunk in taken.world {
+    invariant every other: Position {
+      (taken.world.has(other) and not _rest.has(other))
+        or @merged.world.get(other) == (old @merged.world).get(other)
+    }
+
+    invariant every done, added in taken.world {
+      _rest.has(done) or @merged.accounts_for(done, added)
+    }
+
+    @merged.add(position, chunk)
+  }
+
   @backups.push(taken)
+}
+
+pub spec fn Repair.has_input(self, input: Folder) -> Bool {
+  @present.is_same_listing(input) or any backup in @backups { backup.is_same_listing(input) }
 }
 
 pub fn Repair.lost_chunks(self) -> Set<Position> {
@@ -49,20 +100,56 @@ pub fn Repair.lost_chunks(self) -> Set<Position> {
 }
 
 pub fn Repair.slots_in_doubt(self) -> Int {
+  @damage.tables.keys().sum(region => empty_slots(@merged.world, region))
+}
+
+fn empty_slots(world: World, region: Region) -> Int {
+  claim 0 <= result <= slot_count
+  claim if result == 0 {
+    every slot in 0..slot_count { world.has(region.position_of(slot)) }
+  }
+
   var count = 0
-  for region in @damage.tables {
-    for slot in 0..slot_count {
-      if not @merged.world.has(region.position_of(slot)) { count += 1 }
-    }
+  for slot in 0..slot_count {
+    if not world.has(region.position_of(slot)) { count += 1 }
   }
 
   count
 }
 
-pub fn Repair.is_complete(self) -> Bool { @lost_chunks().is_empty() and @slots_in_doubt() == 0 }
+pub fn Repair.is_complete(self) -> Bool {
+  claim every position: Position {
+    if result and @damage.covers(position) { @merged.world.has(position) }
+  }
+
+  prove every position: Position {
+    Region.containing(position).position_of(slot_of(position)) == position
+  }
+
+  @lost_chunks().is_empty() and @slots_in_doubt() == 0
+}
 
 // Returns the size of the copy, in bytes.
 pub fn Repair.save(self, out: Path) -> Int {
+  claim if succeeds { output.save(out: out) returned _ }
+
+  claim before output.save(_, _, protected, _) {
+    every input: Folder {
+      if @has_input(input) {
+        any source in protected { source.is_same_listing(input) }
+      }
+    }
+  }
+
+  // A sound chunk is written with the bytes that were read from the world.
+  claim before output.add_region(_, region, records) {
+    any Folder.salvaged_records(source, which) returned sound {
+      identical(source, @present) and which == region and every slot in 0..slot_count {
+        if @present.world.has(region.position_of(slot)) { records[slot] == sound[slot] }
+      }
+    }
+  }
+
   var sources: List<read Folder> = [@present]
   for backup in @backups { sources.push(backup) }
   output.save(out, @merged.world, sources, region => @records(region))
