@@ -117,11 +117,13 @@ fn empty_slots(world: World, region: Region) -> Int {
   count
 }
 
+// Whether nothing is lost or still in doubt.
 pub fn Repair.is_complete(self) -> Bool {
   claim every position: Position {
     if result and @damage.covers(position) { @merged.world.has(position) }
   }
 
+  // Counting a region's slots reaches each of its positions.
   prove every position: Position {
     Region.containing(position).position_of(slot_of(position)) == position
   }

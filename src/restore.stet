@@ -87,7 +87,7 @@ pub fn restored_record(saved: [u8], chunk: Chunk) -> List<u8> {
 }
 
 // The terrain is the same, and so is every other byte unless an object was left out.
-pub spec fn is_restored_from(bytes: [u8], saved: [u8]) -> Bool {
+spec fn is_restored_from(bytes: [u8], saved: [u8]) -> Bool {
   record.decode(bytes) returns restored
     and record.decode(saved) returns original
     and restored.terrain == original.terrain
