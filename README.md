@@ -1,5 +1,5 @@
 # worldtrim
-Shrinks a building game's world by dropping barely visited terrain, while keeping homes, their surroundings and anything linked to them. It can also restore a rectangle from a backup. It never changes a world: each command that writes makes a new folder.
+Shrinks a building game's world by dropping barely visited terrain, while keeping homes, their surroundings and anything linked to them. It can also restore a rectangle from a backup, check a world for damage, and repair it from backups. It never changes a world: each command that writes makes a new folder.
 
 Build it with `stet build -o tmp/worldtrim`, and put that file on your PATH.
 
@@ -11,8 +11,11 @@ Build it with `stet build -o tmp/worldtrim`, and put that file on your PATH.
     worldtrim trim world --out small            # 36 MiB becomes about 2
     worldtrim restore world backup --area 25,-20 37,-8               # only reports
     worldtrim restore world backup --area 25,-20 37,-8 --out mended
+    worldtrim check world                       # what's damaged
+    worldtrim repair world monday sunday        # only reports
+    worldtrim repair world monday sunday --out fixed
 
-Positions are a chunk's X,Z, and an area includes both corners. Each command has `--help`. The exit code is 0 for success, 1 for a failure and 2 for a wrong command line. [FORMAT.md](FORMAT.md) describes the files.
+Positions are a chunk's X,Z, and an area includes both corners. Each command has `--help`. The exit code is 0 for success, 1 for a failure or for damage that `check` finds, and 2 for a wrong command line. [FORMAT.md](FORMAT.md) describes the files.
 
 **`trim` keeps,** and `map` shows:
 - each chunk that a player changed, and the square of `--margin` chunks around it (4 by default)
@@ -21,7 +24,11 @@ Positions are a chunk's X,Z, and an area includes both corners. Each command has
 
 **`restore`** takes the chunks that the backup has in the area, and all others from the world. It lists the objects that it left out because they would be duplicated, those that disappear with the replaced chunks, and each portal or other link that's broken afterward.
 
-Terrain is held in memory one region at a time. Trimming a 5 GiB world of 2.3 million chunks took about 200 MB, and under 3 seconds with its files in the disk cache.
+**`check`** lists the damaged sector tables and the damaged chunks, and counts the sound chunks. Under a damaged table, each slot without a sound chunk is *in doubt*. [NOTES.md](NOTES.md) has the exact rules. `map`, `trim` and `restore` stop at any damage.
+
+**`repair`** keeps every sound chunk, and fills each damaged chunk and each slot in doubt from the first backup that has a sound chunk there, so name the newest first. Backups may be trimmed or damaged themselves. It lists what each one gave, what's lost, the objects that it left out because they would be duplicated, and every broken link. What's lost or still in doubt might be a home, so if there's any, `--out` needs `--accept-loss`.
+
+Terrain is held in memory one region at a time. Trimming a 5 GiB world of 2.3 million chunks took about 200 MB, and under 3 seconds with its files in the disk cache. Checking a 7.7 GiB world of 3.5 million chunks took about 300 MB and 1 to 3 seconds. With every chunk damaged, repairing it from five backups took 900 MB and 25 seconds. The slowest damage that we tried stretches every entry to the end of its file, since each one's checksum has to be worked out. That check took 72 seconds.
 
 ## What's proved
 The proofs start at the names and bytes that are read from a folder. They stop at the records that are handed to `output.add_region`. That's proved to write a file with the region's name, but not that the file holds those records. They don't say that a command succeeds.
@@ -43,9 +50,16 @@ The proofs start at the names and bytes that are read from a folder. They stop a
 - The search for broken links finds each one whose object isn't where it points, and each portal whose partner doesn't link back to both its identity and its chunk. It finds no others.
 - The search for removed objects finds exactly those whose identities are gone.
 
+**Checking and repairing**
+- `check` reads every region file and writes nothing. If it gets as far as a report, it exits with 0 just when the other commands would accept each file that it read.
+- A repaired copy has every sound chunk of the world, with the bytes that were read.
+- Without `--accept-loss`, it has a chunk in every slot of the world's files, except where a table that matches its checksum says that there's none.
+- It never has two objects with the same identity. It has at least one chunk, and `check` finds no damage in the encoding of any of its regions.
+- A backup fills just the slots that were found damaged or in doubt, and are still empty. A repair that fails prints no report.
+
 **Saving**
-- The program writes files only through a library call that makes a new folder, and never asks it to replace one. A restore without `--out` writes nothing.
-- A trim, or a restore with `--out`, only succeeds if that call has finished the folder at `--out`.
+- The program writes files only through a library call that makes a new folder, and never asks it to replace one. A restore or a repair without `--out` writes nothing.
+- A trim, or a restore or a repair with `--out`, only succeeds if that call has finished the folder at `--out`.
 - Every folder that a command has opened is checked twice: before anything is written, that `--out` isn't inside it, and between writing the last file and finishing the copy, that it hasn't changed. The second check is proved to pass only if a new listing matches the first. That a change shows in the listing, and that the first check gives the right answer, are only tested.
 
 ## What's checked on every run
@@ -56,7 +70,9 @@ Each region's chunks are decoded just before they're saved, and compared with wh
 - That the commands succeed on sound worlds, and that each file holds its encoded region.
 - That a chunk full of links, an identity that many links and objects share, or a wide margin around many homes, doesn't make a command slow.
 - That a trim keeps no more than the rules call for, and that a restore's report prints what the searches find, against plain models. The restore's model also tests which duplicate survives, and the order of a restored chunk's objects.
+- Against a plain model: whether damage is called a table's or a chunk's, the reports of `check` and `repair`, that backups are tried in the order named, that a filled chunk has its backup's terrain, and that a repair asks for `--accept-loss` only if it has to.
+- That `check` and `repair` refuse what the other commands do apart from damage, such as a misnamed file, and stay quick on wrecked tables.
 - Parsing the command line, the messages, the maps and the generator.
-- By simulation, that a new folder is whole or missing after a kill, a power cut or a disk failure, that clearing away a killed run's files never removes an input, and that an input that changes during a trim or a restore is noticed.
+- By simulation, that a new folder is whole or missing after a kill, a power cut or a disk failure, that clearing away a killed run's files never removes an input, and that an input that changes during a trim, a restore or a repair is noticed.
 
 **Stop the game first.** The tool compares each file's size and times, and asks whether a program has it open for writing. Only Linux can answer that, for your own files on a local disk. Elsewhere it can miss a save that leaves the times alone, as one through a memory mapping may.
