@@ -1,10 +1,14 @@
 // Decides which chunks a trim keeps.
-import ./geometry { Position }
+import ./geometry { Position, Rectangle }
 import ./links { Links, are_linked, leads_to }
 import ./margin
 import ./world { Chunk, World }
 
-pub data Policy { margin: margin.Width, min_visit: Duration }
+pub data Policy {
+  margin: margin.Width,
+  min_visit: Duration,
+  drop: Rectangle? = none,  // Visits don't count here. Changes, margins and links still do.
+}
 
 // A chunk is given the first reason that fits it.
 pub table Reason | description: Str {
@@ -28,7 +32,9 @@ pub fn plan(world: World, policy: Policy) -> Plan {
   }
 
   claim every position, chunk in world {
-    if Duration.from_seconds(chunk.visit_seconds) >= policy.min_visit { result.has(position) }
+    if Duration.from_seconds(chunk.visit_seconds) >= policy.min_visit {
+      result.has(position) or (policy.drop is some(area) and area.has(position))
+    }
   }
 
   // No link is cut.
@@ -46,6 +52,7 @@ pub fn plan(world: World, policy: Policy) -> Plan {
       :changed => chunk.player_changes > 0
       :nearby => margin.is_near_change(world, position, policy.margin)
       :visited => Duration.from_seconds(chunk.visit_seconds) >= policy.min_visit
+        and not (policy.drop is some(area) and area.has(position))
       :linked => any other, _ in result { are_linked(world, other, position) }
     }
   }
@@ -74,7 +81,7 @@ fn kept_for_own_sake(world: World, policy: Policy) -> Plan {
   claim every position, _ in result { world.has(position) }
   claim every position, chunk in world {
     result.get(position)
-      == own_reason(chunk, margin.is_near_change(world, position, policy.margin), policy)
+      == own_reason(position, chunk, margin.is_near_change(world, position, policy.margin), policy)
   }
 
   near = margin.around_changes(world, policy.margin)
@@ -82,18 +89,21 @@ fn kept_for_own_sake(world: World, policy: Policy) -> Plan {
   for position, chunk in world {
     invariant every done, _ in kept { world.has(done) and not _rest.has(done) }
     invariant every done, found in world {
-      _rest.has(done) or kept.get(done) == own_reason(found, near.has(done), policy)
+      _rest.has(done) or kept.get(done) == own_reason(done, found, near.has(done), policy)
     }
 
-    if own_reason(chunk, near.has(position), policy) is some(reason) { kept[position] = reason }
+    if own_reason(position, chunk, near.has(position), policy) is some(reason) {
+      kept[position] = reason
+    }
   }
 
   kept
 }
 
-fn own_reason(chunk: Chunk, is_in_margin: Bool, policy: Policy) -> Reason? {
+fn own_reason(position: Position, chunk: Chunk, is_in_margin: Bool, policy: Policy) -> Reason? {
   if chunk.is_changed() { return :changed }
   if is_in_margin { return :nearby }
+  if policy.drop is some(area) and area.has(position) { return none }
   if Duration.from_seconds(chunk.visit_seconds) >= policy.min_visit { return :visited }
   none
 }

@@ -1,4 +1,4 @@
-import ./samples { SmallChunk, at, holding, portal, small_world }
+import ./samples { Near, SmallChunk, at, holding, portal, small_world }
 import ./world { Kind, Link, Object }
 
 const policy = Policy { margin: 1, min_visit: 1m }
@@ -66,13 +66,47 @@ test "twins that nothing links to don't keep each other" {
   expect plan(world, policy).keys() == [at(0, 0)]
 }
 
+test "a dropped rectangle keeps only its homes, their margins and what's linked to a kept chunk" {
+  lake = Chunk { visit_seconds: 999 }
+  world = Map.of_pairs([
+    (at(0, 0), Chunk { player_changes: 1 }),
+    (at(1, 0), lake),  // in the margin of a home that's outside
+    (at(2, 0), lake),
+    (at(4, 0), Chunk { player_changes: 1 }),
+    (at(5, 0), lake),  // in the margin of a home that's inside
+    (at(7, 0), Chunk { ..lake, objects: [portal(1, 2, at(10, 0))] }),
+    (at(9, 0), lake),
+    (at(10, 0), lake),
+  ])
+  expected: List<(Position, Reason)> = [
+    (at(0, 0), :changed),
+    (at(1, 0), :nearby),
+    (at(4, 0), :changed),
+    (at(5, 0), :nearby),
+    (at(7, 0), :linked),
+    (at(10, 0), :visited),
+  ]
+  expect plan(world, Policy { ..policy, drop: Rectangle(at(1, 0), at(9, 0)) })
+    == Map.of_pairs(expected)
+}
+
+test "links that only a dropped visit kept go with it, inside the rectangle or outside" {
+  world = Map.of_pairs([
+    (at(0, 0), Chunk { visit_seconds: 999, objects: [portal(1, 2, at(1, 0))] }),
+    (at(1, 0), Chunk { visit_seconds: 999, objects: [portal(2, 3, at(20, 0))] }),
+    (at(20, 0), Chunk {}),
+  ])
+  expect plan(world, policy).size == 3
+  expect plan(world, Policy { ..policy, drop: Rectangle(at(0, 0), at(1, 0)) }).is_empty()
+}
+
 // Goes over the world again and again, until nothing more has to be kept.
-fn slow_plan(world: World, width: Int) -> Set<Position> {
+fn slow_plan(world: World, width: Int, dropped: [Position] = []) -> Set<Position> {
   var kept = Set<Position>()
   loop {
     size_before = kept.size
     for a, first in world {
-      if first.visit_seconds >= 60 { kept.add(a) }
+      if first.visit_seconds >= 60 and not dropped.has(a) { kept.add(a) }
       for b, second in world {
         if first.player_changes != 0 and (a.x - b.x).abs() <= width and (a.z - b.z).abs() <= width {
           kept.add(b)
@@ -95,4 +129,21 @@ type SmallWidth = Int where 0 <= it <= 3
 test "matches a slow model" (chunks: List<SmallChunk>, width: SmallWidth) {
   world = small_world(chunks)
   expect Set.of(plan(world, Policy { ..policy, margin: width }).keys()) == slow_plan(world, width)
+}
+
+test "matches a slow model, with a dropped rectangle" (
+  chunks: List<SmallChunk>,
+  width: SmallWidth,
+  xs: (Near, Near),
+  zs: (Near, Near),
+) {
+  world = small_world(chunks)
+  var dropped = List<Position>()
+  for x in min(xs.0, xs.1)..=max(xs.0, xs.1) {
+    for z in min(zs.0, zs.1)..=max(zs.0, zs.1) { dropped.push(at(x, z)) }
+  }
+
+  drop = Rectangle(at(xs.0, zs.0), at(xs.1, zs.1))
+  expect Set.of(plan(world, Policy { ..policy, margin: width, drop }).keys())
+    == slow_plan(world, width, dropped)
 }
