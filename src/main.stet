@@ -80,20 +80,24 @@ GenerateOptions is cli.Cli { out as "-o --out FOLDER" }
 data MapOptions {
   margin: margin.Width = default_margin,    // keep this many chunks around each changed one
   min_visit: Duration = default_min_visit,  // keep chunks that were visited for at least this long
-  area: (Position, Position)?,              // draw only the rectangle with these opposite corners
-  size: text_map.SquareCount = 36,          // the most squares along each side of a text map
-  svg: Bool,                                // print an SVG picture in place of text
+  // drop this rectangle, however long it was visited. Its changed, margin and linked chunks stay
+  drop: (Position, Position)?,
+  area: (Position, Position)?,      // draw only the rectangle with these opposite corners
+  size: text_map.SquareCount = 36,  // the most squares along each side of a text map
+  svg: Bool,                        // print an SVG picture in place of text
 }
 
-MapOptions is cli.Cli { area as "--area X,Z X,Z" }
+MapOptions is cli.Cli { drop as "--drop X,Z X,Z", area as "--area X,Z X,Z" }
 
 data TrimOptions {
   out: cli.File,                            // the new folder for the copy
   margin: margin.Width = default_margin,    // keep this many chunks around each changed one
   min_visit: Duration = default_min_visit,  // keep chunks that were visited for at least this long
+  // drop this rectangle, however long it was visited. Its changed, margin and linked chunks stay
+  drop: (Position, Position)?,
 }
 
-TrimOptions is cli.Cli { out as "-o --out FOLDER" }
+TrimOptions is cli.Cli { out as "-o --out FOLDER", drop as "--drop X,Z X,Z" }
 
 data RestoreOptions {
   area: (Position, Position),  // two opposite corners of the rectangle, in chunks
@@ -112,6 +116,7 @@ RepairOptions is cli.Cli { out as "-o --out FOLDER" }
 type Refusal =
   | nothing_to_draw
   | nothing_to_keep
+  | nothing_left_by_drop
   | nothing_to_restore(Rectangle)
   | nothing_to_repair
   | loss_not_accepted
@@ -121,6 +126,7 @@ Refusal is Shown {
     match self {
       :nothing_to_draw => "the world has no chunks"
       :nothing_to_keep => "nothing would be kept. Try a lower --min-visit"
+      :nothing_left_by_drop => "nothing would be kept. Try a lower --min-visit or a smaller --drop"
       :nothing_to_restore(area) => "the backup has no chunks in {area}"
       :nothing_to_repair => "the repaired world would have no chunks"
       :loss_not_accepted =>
@@ -166,7 +172,8 @@ fn run_generate(options: GenerateOptions) {
 
 fn run_map(path: Path, options: MapOptions) {
   source = Folder.open(path)
-  plan = keep.plan(source.world, Policy { margin: options.margin, min_visit: options.min_visit })
+  policy = policy_of(options.margin, options.min_visit, options.drop)
+  plan = keep.plan(source.world, policy)
   area = if options.area is some((a, b)) {
     Rectangle(a, b)
   } else {
@@ -177,7 +184,7 @@ fn run_map(path: Path, options: MapOptions) {
     Console.print(svg_map.draw(source.world, plan, area))
   } else {
     Console.print(text_map.draw(source.world, plan, area, options.size))
-    Console.print(report.plan_summary(source.world, plan))
+    Console.print(report.trim_summary(source.world, plan, policy.drop))
   }
 }
 
@@ -191,24 +198,36 @@ fn run_trim(path: Path, options: TrimOptions) {
   claim if succeeds { trim.save(out: options.out.path()) returned _ }
 
   source = open_to_copy(path)
-  plan = keep.plan(source.world, Policy { margin: options.margin, min_visit: options.min_visit })
-  if plan.is_empty() { fail Refusal.nothing_to_keep }
+  policy = policy_of(options.margin, options.min_visit, options.drop)
+  plan = keep.plan(source.world, policy)
+  if plan.is_empty() {
+    fail if policy.drop is none { Refusal.nothing_to_keep } else { Refusal.nothing_left_by_drop }
+  }
 
   size = trim.save(source, plan, options.out.path())
-  Console.print(report.plan_summary(source.world, plan))
+  Console.print(report.trim_summary(source.world, plan, policy.drop))
   Console.print(
     "Wrote {options.out.text()}: {report.bytes(size)}, from {report.bytes(source.size())}."
   )
+}
+
+fn policy_of(width: margin.Width, min_visit: Duration, drop: (Position, Position)?) -> Policy {
+  Policy { margin: width, min_visit, drop: drop.map(((a, b)) => Rectangle(a, b)) }
 }
 
 // The rules of a trim, in terms of what was read, what's saved and what the user asked for.
 spec fn loses_nothing_wanted(world: World, kept: World, options: TrimOptions) -> Bool {
   every position, chunk in world {
     is_wanted = margin.is_near_change(world, position, options.margin)
-      or Duration.from_seconds(chunk.visit_seconds) >= options.min_visit
+      or (Duration.from_seconds(chunk.visit_seconds) >= options.min_visit
+        and not is_in_drop(position, options))
       or any other, _ in kept { links.are_linked(world, other, position) }
     if chunk.player_changes > 0 or is_wanted { kept.get(position) == chunk }
   }
+}
+
+spec fn is_in_drop(position: Position, options: TrimOptions) -> Bool {
+  options.drop is some((a, b)) and Rectangle(a, b).has(position)
 }
 
 fn run_restore(world_path: Path, backup_path: Path, options: RestoreOptions) {

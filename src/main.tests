@@ -290,6 +290,127 @@ fn region_files() -> Map<Text, List<u8>> {
   scenarios.main_host().edit_disk(disk => disk.files.filter((name, _) => name.ends_with(".region")))
 }
 
+// ## --drop
+
+fn with_generated_world(scene: fn()) {
+  with_village(() => {
+    expect run_command("generate --out world --seed 7 --days 30 --players 2 --radius 24")
+      == printed(["Wrote world: 1,370 chunks, 2.5 MiB."])
+    scene()
+  })
+}
+
+fn chunks_of(name: Str) -> World {
+  scenarios.main_host().run_function(() => Folder.open(system.any_path(name)).world)
+}
+
+test "a worn-out lake is dropped from the map and from the copy" with scenarios {
+  with_generated_world(() => {
+    counts = """
+      Keeping 326 of 1,370 chunks: 24 changed by a player, 284 in the margin, 14 visited, 4 linked.
+      Dropping 36 chunks in 15,-3 to 18,5.
+      """
+    expect run_command("map world --area 11,-5 19,5 --drop 15,-3 18,5") == printed([
+      "Chunks 11,-5 to 19,5, 1 by 1 to a square. North is up.",
+      "-5 ++++++++. . . . .",
+      "-4 ++++++++. . oo. .",
+      "-3 ++. . . . . . . .",
+      "-2 ++. . . . . . . .",
+      "-1 ++. . . . . . . .",
+      " 0 ++oo. . . . . . .",
+      " 1 oooo. . . . . . .",
+      " 2 . . . . . . . . .",
+      " 3 . . . . . . . . .",
+      " 4 . . . . . . . . .",
+      " 5 . . . . . . . . .",
+      legend,
+      counts,
+    ])
+    expect run_command("trim world --out small --drop 15,-3 18,5")
+      == printed([counts, "Wrote small: 747.0 KiB, from 2.5 MiB."])
+    expect run_command("check small")
+      == printed(["Damaged tables: none", "Damaged chunks: none", "Sound: 326 chunks."])
+    expect not chunks_of("small").any((place, _) => 15 <= place.x <= 18 and -3 <= place.z <= 5)
+  })
+}
+
+test "a rectangle is dropped even if every visit counts, and may be tiny, undrawn or empty"
+    with scenarios {
+  with_generated_world(() => {
+    expect run_command("trim world --out wide --min-visit 0s --drop -8,-9 -18,-13") == printed([
+      "Keeping 1,343 of 1,370 chunks: 24 changed by a player, 284 in the margin, 1,035 visited, 0 linked.",
+      "Dropping 27 chunks in -18,-13 to -8,-9.",
+      "Wrote wide: 2.5 MiB, from 2.5 MiB.",
+    ])
+    expect run_command("map world --area 6,10 9,13 --drop 17,3 17,3") == printed([
+      "Chunks 6,10 to 9,13, 1 by 1 to a square. North is up.",
+      "10 . . . .",
+      "11 . . oo.",
+      "12 . oooo.",
+      "13 . . . .",
+      legend,
+      "Keeping 330 of 1,370 chunks: 24 changed by a player, 284 in the margin, 18 visited, 4 linked.",
+      "Dropping 1 chunk in 17,3 to 17,3.",
+    ])
+    expect run_command("trim world --out plain --drop 100,100 120,90") == printed([
+      "Keeping 331 of 1,370 chunks: 24 changed by a player, 284 in the margin, 19 visited, 4 linked.",
+      "Dropping 0 chunks in 100,90 to 120,100.",
+      "Wrote plain: 753.0 KiB, from 2.5 MiB.",
+    ])
+  })
+}
+
+test "dropping the whole grid spares a home, its margin and its portal's far end" with scenarios {
+  with_village(() => {
+    expect run_command("trim w -o small --drop 2147483647,-2147483648 -2147483648,2147483647")
+      == printed([
+        "Keeping 3 of 6 chunks: 1 changed by a player, 1 in the margin, 0 visited, 1 linked.",
+        "Dropping 3 chunks in -2147483648,-2147483648 to 2147483647,2147483647.",
+        "Wrote small: 18.5 KiB, from 28.5 KiB.",
+      ])
+    expect is_saved("small", worth_keeping().filter((position, _) => position != at(7, 0)))
+  })
+}
+
+test "the picture dims a dropped chunk, and gets no new line of text" with scenarios {
+  with_village(() => {
+    picture = run_command("map w --svg --drop 7,0 7,0").stdout
+    expect picture.contains("Keeping 3 of 6 chunks") and not picture.contains("Dropping")
+    expect picture == run_command("map w --svg --min-visit 1h").stdout
+  })
+}
+
+test "a missing or malformed corner is a wrong command line" with scenarios {
+  with_village(() => {
+    corners = each("15,-3 18", "15,-3", "", "a,b 18,5", "15,-3 2147483648,5")
+    outcome = run_command("{each("trim w --out never", "map w")} --drop {corners}")
+    expect outcome.exit_code == 2 and outcome.stdout == "" and outcome.stderr.contains("--drop")
+    expect not exists("never")
+  })
+}
+
+test "the last --drop counts" with scenarios {
+  with_village(() => {
+    expect run_command("map w --drop 7,0 7,0 --drop 5,0 5,0") == run_command("map w --drop 5,0 5,0")
+  })
+}
+
+test "a trim that would drop everything is refused" with scenarios {
+  with_village(() => {
+    put("lake", Map.of_pairs([(at(0, 0), Chunk { visit_seconds: 999 })]))
+    expect run_command("trim lake -o small --drop 0,0 0,0")
+      == refusal("nothing would be kept. Try a lower --min-visit or a smaller --drop")
+    expect not exists("small")
+  })
+}
+
+test "the help describes --drop" with scenarios {
+  with_village(() => {
+    expect run_command("{each("trim", "map")} --help").stdout
+      .contains("--drop X,Z X,Z    drop this rectangle, however long it was visited.")
+  })
+}
+
 // ## restore
 
 const cart = Object { id: 3, kind: :cart }

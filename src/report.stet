@@ -18,6 +18,14 @@ pub fn plan_summary(world: World, plan: Plan) -> Text {
   "Keeping {plan.size.with_commas()} of {chunks(world.size)}: {counts.join(", ")}."
 }
 
+// The plan's summary, and then what it leaves out of the rectangle to drop, if there is one.
+pub fn trim_summary(world: World, plan: Plan, drop: Rectangle?) -> Text {
+  summary = plan_summary(world, plan)
+  area = drop else return summary
+  dropped = world.count((position, _) => area.has(position) and not plan.has(position))
+  "{summary}\nDropping {chunks(dropped)} in {area}."
+}
+
 pub fn restore_summary(
   present: World,
   backup: World,
