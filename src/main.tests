@@ -5,7 +5,9 @@ import tasks
 import server/scenarios {
   CommandResult, check_all_or_nothing, check_concurrent, read_file_bytes, run_command, write_file,
 }
-import ./samples { at, files_holding, files_of, holding, portal, saved_chunks }
+import ./samples {
+  Near, SmallChunk, at, files_holding, files_of, holding, portal, saved_chunks, small_world,
+}
 import ./slow_repair as model { Sketch }
 import ./world { Chunk, Link, Object, World }
 
@@ -377,6 +379,41 @@ test "the picture dims a dropped chunk, and gets no new line of text" with scena
     picture = run_command("map w --svg --drop 7,0 7,0").stdout
     expect picture.contains("Keeping 3 of 6 chunks") and not picture.contains("Dropping")
     expect picture == run_command("map w --svg --min-visit 1h").stdout
+  })
+}
+
+test "a map shows just what a trim keeps, and both count what it drops" (
+  chunks: List<SmallChunk>,
+  a: (Near, Near),
+  b: (Near, Near),
+  counts_every_visit: Bool,
+) with scenarios {
+  world = small_world(chunks)
+  if world.is_empty() { return }  // It would have no files.
+
+  min_visit = if counts_every_visit { "0s" } else { "1m" }
+  options = "--margin 1 --min-visit {min_visit} --drop {a.0},{a.1} {b.0},{b.1}"
+  with_village(() => {
+    put("land", world)
+    drawn = run_command("map land --area -3,-3 3,3 {options}").stdout.lines().map(line => "{line}")
+    trimmed = run_command("trim land -o small {options}")
+    kept = if exists("small") { chunks_of("small") } else { World() }
+    for position, _ in world {
+      symbol = drawn[position.z + 4][3 + 2 * (position.x + 3)]
+      expect if kept.has(position) { "#+o@".has(symbol) } else { symbol == '.' }
+    }
+
+    area = Rectangle(at(a.0, a.1), at(b.0, b.1))
+    dropped = world.count((position, _) => area.has(position) and not kept.has(position))
+    expect drawn[9].starts_with("Keeping {kept.size} of ")
+    expect drawn[10] == "Dropping {dropped.with_noun("chunk", "chunks")} in {area}."
+    if kept.is_empty() {
+      expect trimmed
+        == refusal("nothing would be kept. Try a lower --min-visit or a smaller --drop")
+    } else {
+      expect trimmed.stdout.starts_with("{drawn[9]}\n{drawn[10]}\nWrote ")
+        and is_saved("small", kept)
+    }
   })
 }
 

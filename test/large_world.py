@@ -51,9 +51,9 @@ def objects_in(world):
     return [(position, item) for position, chunk in world.items() for item in chunk.objects]
 
 
-def check_trim(world):
-    run("trim world --out small --margin 3 --min-visit 10m")
-    kept = {position for position, chunk in world.items() if chunk.visit_seconds >= 600}
+def check_trim(world, out, min_visit, options="", rectangle=frozenset()):
+    report = run(f"trim world --out {out} --margin 3 --min-visit {min_visit}s {options}")
+    kept = {position for position, chunk in world.items() if chunk.visit_seconds >= min_visit} - rectangle
     for (x, z), chunk in world.items():
         if chunk.changes:
             kept |= {(x + i, z + j) for i in range(-3, 4) for j in range(-3, 4)} & world.keys()
@@ -62,7 +62,15 @@ def check_trim(world):
     links += [{a, b} for a, item in objects for b, other in objects if item.target_id == other.id]
     while cut := [ends for ends in links if ends & kept and ends - kept]:
         kept.update(*cut)
-    assert read_world("small") == {position: world[position] for position in kept}
+    assert read_world(out) == {position: world[position] for position in kept}
+    return report, kept
+
+
+def check_drop(world):
+    """Every visit counts, so only the rectangle loses anything. It has homes and links too."""
+    west = {(x, z) for x, z in world if x <= 0}
+    report, kept = check_trim(world, "east", 0, "--drop 0,-300 -300,300", west)
+    assert west & kept and f"Dropping {len(west - kept):,} chunks in -300,-300 to 0,300.\n" in report
 
 
 def check_restore(world, backup):
@@ -125,6 +133,7 @@ run("generate --out earlier --radius 250 --players 6 --days 10")
 run("trim earlier --out backup")
 present = read_world("world")
 assert len(present) > 100_000
-check_trim(present)
+check_trim(present, "small", 600)
+check_drop(present)
 check_restore(present, read_world("backup"))
 check_repair(present, read_world("backup"))
