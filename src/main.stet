@@ -7,7 +7,7 @@ import system
 import ./folder { Folder }
 import ./geometry { Position, Rectangle }
 import ./history
-import ./keep { Policy }
+import ./keep { Plan, Policy }
 import ./landscape { Landscape }
 import ./links
 import ./margin
@@ -171,6 +171,11 @@ fn run_generate(options: GenerateOptions) {
 }
 
 fn run_map(path: Path, options: MapOptions) {
+  // Both maps are drawn from the plan whose chunks a trim with the same options saves.
+  spec asked = policy_of(options.margin, options.min_visit, options.drop)
+  claim before text_map.draw(world, plan, _, _) { is_planned(path, asked, world, plan) }
+  claim before svg_map.draw(world, plan, _) { is_planned(path, asked, world, plan) }
+
   source = Folder.open(path)
   policy = policy_of(options.margin, options.min_visit, options.drop)
   plan = keep.plan(source.world, policy)
@@ -188,11 +193,30 @@ fn run_map(path: Path, options: MapOptions) {
   }
 }
 
+spec fn is_planned(path: Path, policy: Policy, world: World, plan: Plan) -> Bool {
+  last Folder.open(path) returned source
+    and identical(world, source.world)
+    and plan == keep.plan(world, policy)
+}
+
 fn run_trim(path: Path, options: TrimOptions) {
   claim before output.save(_, kept, _, _) {
     last Folder.open(path) returned source
       and loses_nothing_wanted(source.world, kept, options)
       and keep.parts_no_objects(source.world, kept)
+  }
+
+  claim before output.save(_, kept, _, _) {
+    last Folder.open(path) returned source and drops_all_it_may(source.world, kept, options)
+  }
+
+  // The copy has just the chunks of the plan that a map draws.
+  claim before output.save(_, kept, _, _) {
+    last Folder.open(path) returned source and every position: Position {
+      kept.has(position)
+        == keep.plan(source.world, policy_of(options.margin, options.min_visit, options.drop))
+          .has(position)
+    }
   }
 
   claim if succeeds { trim.save(out: options.out.path()) returned _ }
@@ -204,6 +228,7 @@ fn run_trim(path: Path, options: TrimOptions) {
     fail if policy.drop is none { Refusal.nothing_to_keep } else { Refusal.nothing_left_by_drop }
   }
 
+  prove every position, _ in plan { source.world.has(position) }
   size = trim.save(source, plan, options.out.path())
   Console.print(report.trim_summary(source.world, plan, policy.drop))
   Console.print(
@@ -223,6 +248,16 @@ spec fn loses_nothing_wanted(world: World, kept: World, options: TrimOptions) ->
         and not is_in_drop(position, options))
       or any other, _ in kept { links.are_linked(world, other, position) }
     if chunk.player_changes > 0 or is_wanted { kept.get(position) == chunk }
+  }
+}
+
+// In the rectangle to drop, only a change, a margin or a link can keep a chunk.
+spec fn drops_all_it_may(world: World, kept: World, options: TrimOptions) -> Bool {
+  every position, chunk in kept {
+    is_protected = chunk.player_changes > 0
+      or margin.is_near_change(world, position, options.margin)
+      or any other, _ in kept { links.are_linked(world, other, position) }
+    if is_in_drop(position, options) { is_protected }
   }
 }
 

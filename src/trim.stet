@@ -21,6 +21,7 @@ pub fn save(source: Folder, plan: Plan, out: Path) -> Int {
   }
 
   kept = source.world.filter((position, _) => plan.has(position))
+  prove every position, _ in plan { kept.has(position) == source.world.has(position) }
   output.save(out, kept, [source], region => kept_records(region, source.records(region), plan))
 }
 
