@@ -73,6 +73,7 @@ pub fn Links.new(world: World) -> Links {
   var graph = Links {}
   pairs = pairs_by_position(world) + pairs_by_id(world)
   for index, (source, target) in pairs {
+    // The graph has just the pairs so far, each in both directions.
     invariant every a: Position {
       every b: Position {
         graph.has(a, b) == (pairs[..index].has((a, b)) or pairs[..index].has((b, a)))

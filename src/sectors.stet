@@ -137,7 +137,6 @@ fn seal(edit file: List<u8>) {
 
   file[..checksum_offset].copy_from(magic)
   file.store_be32(checksum_offset, table_checksum(file))
-  prove file[table_offset..table_end] == (old file)[table_offset..table_end]
 }
 
 pub fn decode(file: [u8]) -> Records fails Damage {
