@@ -9,6 +9,7 @@ Build it with `stet build -o tmp/worldtrim`, and put that file on your PATH.
     worldtrim map world --area 14,-20 45,-6     # a closer look
     worldtrim map world --svg > map.svg         # every chunk and link, as a picture
     worldtrim trim world --out small            # 36 MiB becomes about 2
+    worldtrim trim world --out fresh --drop 15,-3 18,5               # and let a lake regrow
     worldtrim restore world backup --area 25,-20 37,-8               # only reports
     worldtrim restore world backup --area 25,-20 37,-8 --out mended
     worldtrim check world                       # what's damaged
@@ -19,8 +20,12 @@ Positions are a chunk's X,Z, and an area includes both corners. Each command has
 
 **`trim` keeps,** and `map` shows:
 - each chunk that a player changed, and the square of `--margin` chunks around it (4 by default)
-- each chunk that was visited for at least `--min-visit` (`5m` by default)
+- each chunk that was visited for at least `--min-visit` (`5m` by default), unless it's in the rectangle of `--drop`
 - each chunk that a chain of links joins to one of those, in either direction. A link joins its own chunk to the chunk that it names, and to every chunk that holds an object with the identity that it names, so an object that has moved is kept too
+
+**`--drop X,Z X,Z`** has `trim` and `map` drop a rectangle however long it was visited, even with `--min-visit 0s`, so that the game makes it afresh. **It never drops a changed chunk, its margin, or a chunk that's linked to a kept one.** Those stay even in the rectangle, so look at the map first. After the `Keeping` line, `trim` and the text map count the rectangle's chunks that the copy won't have, including those that would have gone anyway:
+
+    Dropping 36 chunks in 15,-3 to 18,5.
 
 **`restore`** takes the chunks that the backup has in the area, and all others from the world. It lists the objects that it left out because they would be duplicated, those that disappear with the replaced chunks, and each portal or other link that's broken afterward.
 
@@ -39,7 +44,9 @@ The proofs start at the names and bytes that are read from a folder. They stop a
 - A sector table is accepted just when its header and checksum are right, and its records lie in the file without sharing a sector. Any file that the tool encodes has such a table, and gives back each record byte for byte.
 
 **Trimming**
-- The copy has every changed chunk, every chunk within `--margin` of one, and every chunk that was visited for `--min-visit`. If a link joins two chunks, it has both or neither.
+- The copy has every changed chunk, and every chunk within `--margin` of one, even in the rectangle of `--drop`. Outside that rectangle, it has every chunk that was visited for `--min-visit`. If a link joins two chunks, wherever they are, it has both or neither.
+- Each chunk that the copy has in that rectangle is changed, in a margin, or linked to a chunk in the copy. That chunks which only link to themselves or each other are dropped is only tested.
+- Both maps are drawn from just the choice of chunks that a trim with the same options saves. The drawing and the counts are only tested.
 - If the copy has an object, it has every object that this one links to, and every object that links to this one, wherever they are now.
 - A kept chunk has the bytes that were read, and a dropped one is gone.
 
