@@ -36,41 +36,41 @@ Positions are a chunk's X,Z, and an area includes both corners. Each command has
 Terrain is held in memory one region at a time. Trimming a 5 GiB world of 2.3 million chunks took about 200 MB, and under 3 seconds with its files in the disk cache. Checking a 7.7 GiB world of 3.5 million chunks took about 300 MB and 1 to 3 seconds. With every chunk damaged, repairing it from five backups took 900 MB and 25 seconds. The slowest damage that we tried stretches every entry to the end of its file, since each one's checksum has to be worked out. That check took 72 seconds.
 
 ## What's proved
-The proofs start at the names and bytes that are read from a folder. They stop at the records that are handed to `output.add_region`. That's proved to write a file with the region's name, but not that the file holds those records. They don't say that a command succeeds.
+The proofs follow a world from the bytes that are read to the chunks that are handed over to be written. Three things are only tested, for every command: that each file on disk then holds those chunks, that the printed reports, counts and maps show what was decided, and that the command succeeds when it should.
 
 **Reading and writing**
 - A world that opens has exactly the chunks that are in its folder's `.region` files. None is skipped or made up.
-- A record is accepted just when it's the encoding of a chunk, and reads back as that chunk and its terrain.
+- A chunk's record is accepted just when it's valid, and reads back as the chunk and terrain that were written.
 - A sector table is accepted just when its header and checksum are right, and its records lie in the file without sharing a sector. Any file that the tool encodes has such a table, and gives back each record byte for byte.
 
 **Trimming**
 - The copy has every changed chunk, and every chunk within `--margin` of one, even in the rectangle of `--drop`. Outside that rectangle, it has every chunk that was visited for `--min-visit`. If a link joins two chunks, wherever they are, it has both or neither.
-- Each chunk that the copy has in that rectangle is changed, in a margin, or linked to a chunk in the copy. That chunks which only link to themselves or each other are dropped is only tested.
-- Both maps are drawn from just the choice of chunks that a trim with the same options saves. The drawing and the counts are only tested.
+- A chunk stays in the rectangle of `--drop` only if it's changed, in a margin, or linked to a chunk in the copy. That the link has to lead back to a home, a margin or a visited chunk is only tested.
+- Both maps are drawn from the same choice of chunks that a trim with those options saves.
 - If the copy has an object, it has every object that this one links to, and every object that links to this one, wherever they are now.
 - A kept chunk has the bytes that were read, and a dropped one is gone.
 
 **Restoring**
 - The copy never has two objects with the same identity.
 - A chunk that's outside the area, or that the backup lacks, has the bytes that were read from the world.
-- A restored chunk has the backup's terrain. It has the backup's objects and no others, apart from those that are listed as duplicates, whose identities are still in the world.
+- A restored chunk has the backup's terrain, and only the backup's objects. An object is left out only if its identity is already in the copy, and it's then noted as a duplicate.
 - The search for broken links finds each one whose object isn't where it points, and each portal whose partner doesn't link back to both its identity and its chunk. It finds no others.
 - The search for removed objects finds exactly those whose identities are gone.
 
 **Checking and repairing**
-- `check` reads every region file and writes nothing. If it gets as far as a report, it exits with 0 just when the other commands would accept each file that it read.
+- `check` reads every region file and writes nothing. If it prints a report, it exits with 0 just when the other commands would find no damage in those files. It doesn't look for missing files, duplicated objects or broken links.
 - A repaired copy has every sound chunk of the world, with the bytes that were read.
-- Without `--accept-loss`, it has a chunk in every slot of the world's files, except where a table that matches its checksum says that there's none.
-- It never has two objects with the same identity. It has at least one chunk, and `check` finds no damage in the encoding of any of its regions.
+- Without `--accept-loss`, it has a chunk in every slot of the world's files, except where a table that matches its checksum says that there's none. So a home can still be lost without that option: if its file was deleted or overwritten by another region's, or if the backup that fills its place is older than the home.
+- A repaired copy never has two objects with the same identity. It has at least one chunk, and its regions are encoded so that they pass `check`.
 - A backup fills just the slots that were found damaged or in doubt, and are still empty. A repair that fails prints no report.
 
 **Saving**
-- The program writes files only through a library call that makes a new folder, and never asks it to replace one. A restore or a repair without `--out` writes nothing.
-- A trim, or a restore or a repair with `--out`, only succeeds if that call has finished the folder at `--out`.
-- Every folder that a command has opened is checked twice: before anything is written, that `--out` isn't inside it, and between writing the last file and finishing the copy, that it hasn't changed. The second check is proved to pass only if a new listing matches the first. That a change shows in the listing, and that the first check gives the right answer, are only tested.
+- The program only writes by making a new folder, and never asks to replace one. A restore or a repair without `--out` writes nothing.
+- A trim, or a restore or a repair with `--out`, only succeeds once the folder at `--out` is finished.
+- Before a copy is begun, the world and each backup are checked to see that `--out` isn't inside them. Before it's finished, they're listed again, and their region files' names, sizes and times have to match. That these checks catch a bad `--out` or a changed file is only tested, and so is noticing a running game.
 
 ## What's checked on every run
-Each region's chunks are decoded just before they're saved, and compared with what was decided. It's proved that no region skips this check. It doesn't look at terrain, which the proofs above cover.
+Each region's chunks are decoded just before they're saved, and compared with what was decided. It's proved that no region skips this check. It doesn't compare terrain. The proofs above cover that, except for a chunk that a repair takes from a backup, whose terrain is only tested.
 
 ## What's only tested
 - That the encodings and the files' names are FORMAT.md's, by examples worked by hand and a separate reader in Python.
@@ -82,4 +82,4 @@ Each region's chunks are decoded just before they're saved, and compared with wh
 - Parsing the command line, the messages, the maps and the generator.
 - By simulation, that a new folder is whole or missing after a kill, a power cut or a disk failure, that clearing away a killed run's files never removes an input, and that an input that changes during a trim, a restore or a repair is noticed.
 
-**Stop the game first.** The tool compares each file's size and times, and asks whether a program has it open for writing. Only Linux can answer that, for your own files on a local disk. Elsewhere it can miss a save that leaves the times alone, as one through a memory mapping may.
+**Stop the game first.** The tool compares each file's size and times, and asks whether a program has it open for writing. Only Linux can answer that, for your own files on a local disk. Elsewhere, or if a region file is a symbolic link (see [REVIEWS.md](REVIEWS.md)), it can miss a save that leaves the times alone, as one through a memory mapping may.
