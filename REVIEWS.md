@@ -33,3 +33,40 @@ Each of these follows the rules as they're written, but could hurt. I saw each o
 6. **A second `--drop` silently replaces the first,** so with two lakes only one goes. The `Dropping` line does name which.
 7. **`check` passes a world that has one identity twice,** which `repair` then refuses. No command lists all such objects.
 8. **A restore's copy appears even if its report can't be printed,** as on a full disk. It does exit with an error.
+
+## 2027-01-08, at e2b7851
+A second look, where the first didn't. One small bug, in a restore's report. The code is the same, so the bug above is still open.
+
+### Tried
+- 1,705 runs of `trim`, `restore`, `repair`, `check` and `map`, each with one system call made to fail, such as a read, a listing, a write, a flush or the rename. Every copy was right or missing, no report was wrong, and no input changed. If the very last flush fails, the exit code is 1 and the copy is there.
+- 150 generated worlds, each through a chain of up to eight trims and restores from three ages, against a model in Python. The chunks and a restore's three lists matched. Restoring everything undid a trim byte for byte, also with extreme seeds, radius 0, ten years of play and a 2.2 GiB world.
+- Worlds and `--out` behind links and `link/..`, dangling and hard links, a backup inside its world, a world as its own backup, links and strangers' files at `.partial-tree-of-NAME`, odd names for backups, and two umasks.
+- 40 trims of one world at once, and 2,853 checks while another program kept opening a region file.
+- 67,600 region files with a limit of 256 open ones, where a copy took about 12 seconds. Only far-fetched input was slow: `map --size 999999` with an outpost at 100000,100000 took 80 seconds, and `generate --radius 0 --players 20000` took 11.
+- The picture still hasn't been looked at, since there's no browser here.
+
+### Bug: a link that was already broken isn't marked so, if the restore moves its object
+
+    worldtrim generate --out now --days 60
+    worldtrim generate --out then --days 30
+    rm now/r.1.-1.region then/r.1.-1.region     # pet #7's bed is gone from both
+    worldtrim restore now then --area -96,-96 96,96
+
+**Right answer:** the pet's line ends in `(already broken)`. NOTES.md says that a restore marks the links that were already broken. In `now` the same pet has the same link with the same fault, as `--area 0,0 0,0` shows:
+
+    pet #7 at 15,15 links to #5 at 48,-8, but that chunk doesn't exist (already broken)
+
+**What it did:** it left the mark off, so the restore seems to break the link. Only the report is wrong.
+
+    pet #7 at 73,6 links to #5 at 48,-8, but that chunk doesn't exist
+
+### For the owner to decide
+As above, each follows the written rules but could hurt, and I saw each one happen.
+
+9. **A restore doesn't say that it replaces someone's building.** A chunk with 5,000 player changes and no objects is in the rectangle, and is bare land in the backup. The report says `Restoring 2 chunks` and `none` three times, and the building is gone. Should it count the changed chunks that it replaces, as it does those that it leaves alone? That would show a mistyped corner.
+10. **A save near the end of a copy isn't noticed,** even on Linux with no links. In a 6-second trim of 2.2 GiB with `--min-visit 0s`, I opened a region file 0.7 seconds before the end, saved a new home and kept the file open. `--out` didn't exist yet. The trim exited with 0, and the copy had the old chunk. So did `restore` and `repair`. An earlier save is refused. The blind time was about a second here, while the copy was flushed, so a slow disk would lengthen it. README.md's last paragraph doesn't mention it.
+11. **Other files get no warning in a backup, or from `check`.** Gzip one of a backup's region files. `check` passes that backup, and a restore across that region exits with 0 without its home. If the world lacks the chunk too, no line mentions it. `check` also passes a world with a damaged region file in a subfolder.
+12. **A repair can swap an intact home for an older one, without `--accept-loss`.** Zero the first 512 bytes of a full region's file. All 63 records that lost their entries are still in it, but free sectors are never searched. So a home with 50 changes became the backup's, with 1.
+13. **Restoring a rectangle in two halves can lose a pet that one restore keeps.** It's at 0,0 in the backup and at 9,0 now. Restoring 0,0 leaves it out as a duplicate, and then restoring 9,0 removes it. A single restore also removes a pet that has only wandered into the rectangle. The report does list it as removed.
+14. **`check` and a repair's report don't mention a running game.** With a file open for writing and a chunk half saved, `check` calls the chunk damaged, and `repair` calls it lost. Once the save ends, `check` passes.
+15. **One far outpost makes the default maps useless.** With a chunk at 100000,100000, all the rest of the default world is one `##` square, though over nine tenths of it would go. In the picture, it would be under two pixels wide. `--area` gets around it.
