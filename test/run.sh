@@ -73,6 +73,14 @@ if [ "$(uname)" = Linux ]; then
     expect_text err "$name/r.0.0.region: another program has it open for writing"
     [ ! -e copy ]
   done
+
+  mv smaller/r.0.0.region smaller/home.dat
+  for target in home.dat "$(pwd -P)/smaller/home.dat"; do
+    ln -sf "$target" smaller/r.0.0.region
+    expect_exit 1 "$PROGRAM" trim smaller --out copy 3>> smaller/r.0.0.region
+    expect_text err 'smaller/r.0.0.region: another program has it open for writing'
+    [ ! -e copy ]
+  done
 fi
 
 expect_exit 1 "$PROGRAM" trim missing --out small
