@@ -1205,6 +1205,58 @@ test "two commands with one --out act as if one ran after the other" (first: Wri
   with_village(() => check_concurrent(first.arguments, second.arguments, busy: ["busy"]))
 }
 
+// ## Symbolic links
+
+// The ways for w/r.0.0.region to lead to its file.
+table Route     | file: Str {
+  direct        | "w/r.0.0.region"
+  beside        | "w/home.dat"
+  below         | "w/saves/home.dat"
+  chain         | "w/home.dat"
+  linked_folder | "w/saves/home.dat"
+}
+
+// Each link's name, and its target.
+table links_of(route: Route) -> List<(Text, Text)> {
+  :direct        => []
+  :beside        => [("w/r.0.0.region", "home.dat")]
+  :below         => [("w/r.0.0.region", "saves/home.dat")]
+  :chain         => [("w/saves/latest", "../home.dat"), ("w/r.0.0.region", "saves/latest")]
+  :linked_folder => [("w/latest", "saves"), ("w/r.0.0.region", "latest/home.dat")]
+}
+
+test "whatever links lead to a region file, it's copied just when the game has closed it"
+    with scenarios, GameFiles = OpenFiles {} {
+  with_village(() => {
+    route = each(Route.all)
+    put("plain", village())
+    GameFiles.add(scenarios.main_host().run_function(() => {
+      io.make_folders("w/saves")
+      io.rename("w/r.0.0.region", system.any_path(route.file))
+      for (name, target) in links_of(route) + [("shortcut", "w")] {
+        file_details.make_symlink(system.any_path(target), system.any_path(name))
+      }
+
+      io.open_to_write(system.any_path(route.file))
+    }))
+
+    input = each("w", "shortcut")
+    command = each(
+      "trim {input} --min-visit 0s -o new",
+      "restore {input} plain --area 0,0 1,1 -o new",
+      "restore plain {input} --area 0,0 1,1 -o new",
+      "repair {input} plain -o new",
+      "repair plain plain {input} -o new",
+    )
+    refused = run_command(command)
+    expect refused.exit_code == 1 and refused.stdout == "" and not exists("new")
+    expect refused.stderr.contains("{input}/r.0.0.region: another program has it open for writing")
+
+    GameFiles.close()
+    expect run_command(command).exit_code == 0 and is_saved("new", village())
+  })
+}
+
 // ## What a killed run leaves behind
 
 // Kills a trim to `new`. Returns the folder of its unfinished copy, if that has a region file.
