@@ -15,6 +15,7 @@
 9. A repaired copy passes `check`, and never has two objects with the same identity.
 10. `check` passes just those worlds that the other commands can open.
 11. A map shows just what a trim with the same options keeps.
+12. A symbolic link never hides a running game.
 
 ## Other rules
 - Only a changed chunk gets a margin. One that's visited or linked is kept alone.

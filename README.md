@@ -67,7 +67,7 @@ The proofs follow a world from the bytes that are read to the chunks that are ha
 **Saving**
 - The program only writes by making a new folder, and never asks to replace one. A restore or a repair without `--out` writes nothing.
 - A trim, or a restore or a repair with `--out`, only succeeds once the folder at `--out` is finished.
-- Before a copy is begun, the world and each backup are checked to see that `--out` isn't inside them. Before it's finished, they're listed again, and their region files' names, sizes and times have to match. That these checks catch a bad `--out` or a changed file is only tested, and so is noticing a running game.
+- Before a copy is begun, the world and each backup are checked to see that `--out` isn't inside them. Before it's finished, they're listed again, and their region files' names, sizes and times have to match. That these checks catch a bad `--out` or a changed file is only tested, and so is noticing a running game, with or without symbolic links.
 
 ## What's checked on every run
 Each region's chunks are decoded just before they're saved, and compared with what was decided. It's proved that no region skips this check. It doesn't compare terrain. The proofs above cover that, except for a chunk that a repair takes from a backup, whose terrain is only tested.
@@ -82,4 +82,4 @@ Each region's chunks are decoded just before they're saved, and compared with wh
 - Parsing the command line, the messages, the maps and the generator.
 - By simulation, that a new folder is whole or missing after a kill, a power cut or a disk failure, that clearing away a killed run's files never removes an input, and that an input that changes during a trim, a restore or a repair is noticed.
 
-**Stop the game first.** The tool compares each file's size and times, and asks whether a program has it open for writing. Only Linux can answer that, for your own files on a local disk. Elsewhere, or if a region file is a symbolic link (see [REVIEWS.md](REVIEWS.md)), it can miss a save that leaves the times alone, as one through a memory mapping may.
+**Stop the game first.** The tool compares each file's size and times, and asks whether a program has it open for writing. It asks through symbolic links too. Only Linux can answer, for your own files on a local disk, and not if you name their folder as `/proc/self/cwd` or `/dev/fd/N`. Without an answer, the tool can miss a save that leaves the times alone, as one through a memory mapping may.

@@ -340,15 +340,14 @@ fn list(folder: Path) -> (Map<Region, Stamp>, List<Text>) {
   }
 
   claim if succeeds {
-    every region, stamp in result.0 { stamp_of(path_of(folder, region)) returned stamp }
+    every region, stamp in result.0 { stamp_of(folder, region) returned stamp }
   }
 
   var files = Map<Region, Stamp>(), other_names = List<Text>()
   for name in io.list_names(folder) {
     if name.lower_ascii().ends_with(extension) {
-      path: Path = "{folder}/{name}"
-      region = Region.from_file_name(name) else fail error_at(path, :bad_name)
-      files[region] = stamp_of(path)
+      region = Region.from_file_name(name) else fail error_at("{folder}/{name}", :bad_name)
+      files[region] = stamp_of(folder, region)
     } else {
       other_names.push(name)
     }
@@ -357,10 +356,15 @@ fn list(folder: Path) -> (Map<Region, Stamp>, List<Text>) {
   (files, other_names)
 }
 
-fn stamp_of(path: Path) -> Stamp {
+fn stamp_of(folder: Path, region: Region) -> Stamp {
+  path = path_of(folder, region)
   stat = io.stat(path) else fail io.error(path, :missing)
   details = file_details.metadata(path, follow: true) else fail io.error(path, :missing)
-  Stamp { stat, status_changed: details.changed, is_open_for_writing: io.is_open_for_writing(path) }
+
+  // There's no answer for a symbolic link, so ask about the file that it leads to.
+  is_open_for_writing = io.is_open_for_writing(path)
+    else io.is_open_for_writing(file_details.resolve_inside(folder, region.file_name(), :follow))
+  Stamp { stat, status_changed: details.changed, is_open_for_writing }
 }
 
 fn error_at(path: Path, problem: Problem) -> Error { Error { path: path.display(), problem } }
