@@ -83,6 +83,13 @@ if [ "$(uname)" = Linux ]; then
   done
 fi
 
+# A repair mends a region file that another region's has overwritten.
+cp -r world hurt
+cp hurt/r.3.3.region hurt/r.0.0.region
+expect_exit 0 "$PROGRAM" repair hurt world --out fixed
+expect_text out 'From world: 1,024 chunks (22 changed by a player).'
+diff -r fixed world
+
 expect_exit 1 "$PROGRAM" trim missing --out small
 expect_text err 'no such file or folder'
 
