@@ -46,7 +46,17 @@ pub spec fn accounts_for(region: Region, file: [u8], sound: World, damage: Damag
   every slot in 0..slot_count {
     position = region.position_of(slot)
     sound.get(position) == sound_chunk(region, file, slot)
-      and (sound.has(position) or damage.covers(position) or sectors.is_vacant(file, slot))
+      and (sound.has(position)
+        or damage.covers(position)
+        or (sectors.is_vacant(file, slot) and not points_to_other_region(region, file)))
+  }
+}
+
+// Such a table may be another region's, so its empty slots say nothing of this one's chunks.
+spec fn points_to_other_region(region: Region, file: [u8]) -> Bool {
+  any slot in 0..slot_count {
+    record.decode(sectors.record_at(file, slot)) returns found
+      and Region.containing(found.position) != region
   }
 }
 

@@ -27,13 +27,15 @@ pub type Harm =
   | flip_in_record(FewSlots, bit: u8)
   | cut(size: u16)
   | cut_in_record(FewSlots, size: u8)
-  // These two make the table's checksum match.
+  // These three make the table's checksum match.
   | copy_entry(source: FewSlots, target: FewSlots)
   | resize_entry(FewSlots, size: u16)
+  | plant_record(Zone, source: FewSlots, target: FewSlots)
 
 pub data Sketch {
   things: Map<FewIds, Thing>,
   trimmed: List<(Zone, FewSlots)>,
+  overwritten: (Zone, Zone)?,  // the first's file is copied over the second's
   harms: List<(Zone, Harm)>,
 } where trimmed.size <= 3, harms.size <= 5
 
@@ -54,6 +56,11 @@ pub fn Sketch.files(self, name: Str) -> Files {
   }
 
   var files = Map.of_pairs(files_holding(name, chunks))
+  if @overwritten is some((source, target))
+      and files.get("{name}/{source.file_name()}") is some(file) {
+    files["{name}/{target.file_name()}"] = file
+  }
+
   for (zone, harm) in @harms {
     if edit files.get("{name}/{zone.file_name()}") is some(file) { apply(edit file, harm) }
   }
@@ -77,9 +84,16 @@ fn apply(edit file: List<u8>, harm: Harm) {
     :cut_in_record(slot, size) => size_left = min(size_left, (17 + slot) * 512 + size)
     :copy_entry(source, target) => file.store_be64(8 + target * 8, file.load_be64(8 + source * 8))
     :resize_entry(slot, size) => file.store_be32(12 + slot * 8, size)
+    :plant_record(zone, source, target) => {
+      bytes =
+        record.encode(Record { position: zone.position_of(source), chunk: Chunk {}, terrain: [] })
+      file[(17 + target) * 512..][..bytes.size].copy_from(bytes)
+      file.store_be32(8 + target * 8, u32(17 + target))
+      file.store_be32(12 + target * 8, u32(bytes.size))
+    }
   }
 
-  if harm is :copy_entry(_, _) | :resize_entry(_, _) {
+  if harm is :copy_entry(_, _) | :resize_entry(_, _) | :plant_record(_, _, _) {
     file.store_be32(4, crc.crc32(0, file[8..8200]))
   }
 
@@ -100,12 +114,18 @@ pub fn examine(files: Files, name: Str) -> Findings {
   for zone in Zone.all {
     file = files.get("{name}/{zone.file_name()}") else continue
     var sectors = List<Int>(), unsound = List<Position>(), listed = List<Position>()
+    var has_stranger = false
     for slot in 0..1024 {
       position = zone.position_of(slot)
       sector = Int(file.be32(8 + slot * 8) else 0)
       size = Int(file.be32(12 + slot * 8) else 0)
       bytes = file.slice(sector * 512, sector * 512 + size) else []
-      if sector >= 17 and ((record.decode(bytes).position == position) catch _ { false }) {
+      owner = if sector >= 17 { owner_of(bytes) } else { none }
+      if owner is some(place) and (place.x >> 5, place.z >> 5) != (zone.x, 0) {
+        has_stranger = true
+      }
+
+      if owner == position {
         found.sound[position] = bytes
         for used in 0..size.ceil_div(512) { sectors.push(sector + used) }
       } else {
@@ -117,7 +137,8 @@ pub fn examine(files: Files, name: Str) -> Findings {
     if file.size < 8200
         or not file.starts_with("WTR1")
         or file.be32(4) != crc.crc32(0, file[8..8200])
-        or Set.of(sectors).size < sectors.size {
+        or Set.of(sectors).size < sectors.size
+        or has_stranger {
       found.tables.push(zone.file_name())
       found.in_doubt += unsound
     } else {
@@ -126,6 +147,11 @@ pub fn examine(files: Files, name: Str) -> Findings {
   }
 
   found
+}
+
+fn owner_of(bytes: [u8]) -> Position? {
+  found = record.decode(bytes) catch _ { return none }
+  found.position
 }
 
 pub fn Findings.report(self) -> List<Text> {
