@@ -60,7 +60,7 @@ The proofs follow a world from the bytes that are read to the chunks that are ha
 **Checking and repairing**
 - `check` reads every region file and writes nothing. If it prints a report, it exits with 0 just when the other commands would find no damage in those files. It doesn't look for missing files, duplicated objects or broken links.
 - A repaired copy has every sound chunk of the world, with the bytes that were read.
-- Without `--accept-loss`, it has a chunk in every slot of the world's files, except where a table that matches its checksum says that there's none. So a home can still be lost without that option: if its file was deleted or overwritten by another region's, or if the backup that fills its place is older than the home.
+- Without `--accept-loss`, it has a chunk in every slot of the world's files, except where a table says that there's none, matches its checksum and points to no other region's chunk. So a home can still be lost without that option: if its file was deleted, or if the backup that fills its place is older than the home.
 - A repaired copy never has two objects with the same identity. It has at least one chunk, and its regions are encoded so that they pass `check`.
 - A backup fills just the slots that were found damaged or in doubt, and are still empty. A repair that fails prints no report.
 

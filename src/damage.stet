@@ -54,19 +54,22 @@ pub spec fn accounts_for(region: Region, file: [u8], sound: World, damage: Damag
 
 // Such a table may be another region's, so its empty slots say nothing of this one's chunks.
 spec fn points_to_other_region(region: Region, file: [u8]) -> Bool {
-  any slot in 0..slot_count {
-    record.decode(sectors.record_at(file, slot)) returns found
-      and Region.containing(found.position) != region
-  }
+  any slot in 0..slot_count { is_foreign(region, sectors.record_at(file, slot)) }
+}
+
+spec fn is_foreign(region: Region, bytes: [u8]) -> Bool {
+  record.decode(bytes) returns found and Region.containing(found.position) != region
 }
 
 // Returns the file's sound chunks and its damage, both in slot order.
 pub fn survey(region: Region, file: [u8]) -> (World, Damage) {
+  claim never panics
   claim accounts_for(region, file, result.0, result.1)
   claim result.1.is_empty() == is_undamaged(region, file)
 
   sound = sound_chunks(region, file)
-  if sectors.is_table_intact(file, slot => sound.has(region.position_of(slot))) {
+  if sectors.is_table_intact(file, slot => sound.has(region.position_of(slot)))
+      and not has_foreign_record(region, file) {
     damaged = damaged_chunks(region, file, sound)
     (sound, Damage { chunks: damaged })
   } else {
@@ -95,6 +98,28 @@ fn sound_chunks(region: Region, file: [u8]) -> World {
   }
 
   sound
+}
+
+fn has_foreign_record(region: Region, file: [u8]) -> Bool {
+  claim result == points_to_other_region(region, file)
+
+  // Each entry of a wrecked table may point to most of its file, so don't check one twice.
+  var tried = Set<(Int, Int)>()
+  for slot in 0..slot_count {
+    invariant every done in 0..slot { not is_foreign(region, sectors.record_at(file, done)) }
+    invariant every span in tried {
+      0 <= span.0 <= span.1 <= file.size and not is_foreign(region, file[span.0..span.1])
+    }
+
+    bytes = sectors.record_at(file, slot)
+    position = record.stated_position(bytes) else continue
+    if Region.containing(position) == region { continue }
+    if tried.add(sectors.span_at(file, slot)) and record.chunk_at(position, bytes) is not none {
+      return true
+    }
+  }
+
+  false
 }
 
 fn damaged_chunks(region: Region, file: [u8], sound: World) -> Set<Position> {

@@ -79,8 +79,43 @@ test "a record inside the header isn't sound" {
   expect survey(origin, file).0 == row([0, 2])
 }
 
-test "a file under another region's name has only damaged chunks" {
-  expect survey(Region { x: 1, z: 0 }, row_file()) == (World(), bad_chunks([32, 33, 34]))
+test "a file under another region's name has a damaged table" {
+  other = each(Region { x: 1, z: 0 }, Region { x: 0, z: -1 })
+  expect survey(other, row_file()) == (World(), Damage { tables: Set.of([other]) })
+}
+
+// The row's file, with a record of this position in one of its sectors.
+fn with_record(position: Position, sector: Int) -> List<u8> {
+  var file = row_file()
+  bytes = record.encode(Record { position, chunk: Chunk {}, terrain: "rock at x,z" })
+  file[sector * 512..][..record_size].copy_from(bytes)
+  file
+}
+
+test "a misplaced record damages the table only if it's from another region" {
+  outside = each(at(32, 0), at(-1, 0), at(1, 32), at(1, -1))
+  expect survey(origin, with_record(outside, 18)) == (row([0, 2]), bad_table())
+  expect survey(origin, with_record(at(31, 31), 18)) == (row([0, 2]), bad_chunks([1]))
+}
+
+test "another region's record spares the table if it's invalid, cut, in the header or unlisted" {
+  var file = with_record(at(32, 0), 19)
+  expect survey(origin, file[..19 * 512 + record_size - 1]) == (row([0, 1]), bad_chunks([2]))
+  point(edit file, 2, 19, record_size + 1)
+  expect survey(origin, file) == (row([0, 1]), bad_chunks([2]))
+  point(edit file, 2, 19, 0)
+  expect survey(origin, file) == (row([0, 1]), Damage {})
+
+  file = with_record(at(32, 0), 15)
+  point(edit file, 2, 15, record_size)
+  expect survey(origin, file).1.tables.is_empty()
+}
+
+test "an entry of the wrong size doesn't hide another region's record from a later one" {
+  var file = with_record(at(32, 0), 17)
+  point(edit file, 0, 17, record_size + 1)
+  point(edit file, 1023, 17, record_size)
+  expect survey(origin, file) == (row([1, 2]), bad_table())
 }
 
 test "two sound chunks that share a sector are both kept, and damage their table" {

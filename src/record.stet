@@ -72,12 +72,18 @@ pub fn chunk_at(position: Position, bytes: [u8]) -> Chunk? {
 
   // The position comes before the checksum, since each entry of a damaged table may point to most
   // of its file.
-  var input = cursor.new(bytes)
-  stated = read_position(edit input) catch _ { return none }
-  if stated != position { return none }
+  if stated_position(bytes) != position { return none }
 
   found = decode(bytes) catch _ { return none }
   found.chunk
+}
+
+// The position that these bytes start with, whether or not they're a valid record.
+pub fn stated_position(bytes: [u8]) -> Position? {
+  claim if decode(bytes) returns found { result == found.position }
+
+  var input = cursor.new(bytes)
+  read_position(edit input) catch _ { return none }
 }
 
 // ## All but the checksum

@@ -192,12 +192,18 @@ pub fn record_at(file: [u8], slot: Slot) -> [u8] {
     if holds(file, slot, record) { result == record }
   }
 
-  if not has_entry(file, slot) { return [] }
+  (start, end) = span_at(file, slot)
+  file[start..end]
+}
+
+// The offsets at which those bytes start and end.
+pub fn span_at(file: [u8], slot: Slot) -> (Int, Int) {
+  if not has_entry(file, slot) { return (0, 0) }
 
   start = Int(file.load_be32(entry_offset(slot))) * sector_size
   end = start + Int(file.load_be32(entry_offset(slot) + 4))
-  if start < header_sectors * sector_size or end > file.size { return [] }
-  file[start..end]
+  if start < header_sectors * sector_size or end > file.size { return (0, 0) }
+  (start, end)
 }
 
 // Whether the table says that the slot has a chunk.
