@@ -1013,6 +1013,13 @@ fn loss_refusal() -> CommandResult {
   )
 }
 
+fn absence_refusal() -> CommandResult {
+  refusal(
+    "the copy would lack changed chunks that only a backup has. Leave out --out to see the "
+      + "report, then restore them or add --accept-loss"
+  )
+}
+
 test "one lost chunk needs --accept-loss, until a backup fills it" with scenarios {
   with_village(() => {
     put("then", village())
@@ -1109,6 +1116,45 @@ test "a generated world with an overwritten file is repaired from two backups" w
     for name in ["r.-1.-1.region", "r.0.-1.region", "r.0.0.region"] {
       expect read_file_bytes("fixed/{name}") == read_file_bytes("world/{name}")
     }
+  })
+}
+
+fn with_two_ages(scene: fn()) {
+  with_village(() => {
+    expect run_command("generate --out now --seed 20 --days 30 --players 2 --radius 20")
+      == printed(["Wrote now: 1,255 chunks, 1.5 MiB."])
+    expect run_command("generate --out then --seed 20 --days 10 --players 2 --radius 20")
+      == printed(["Wrote then: 866 chunks, 1.1 MiB."])
+    expect run_command("generate --out other --seed 1 --days 30 --players 2 --radius 20")
+      == printed(["Wrote other: 1,201 chunks, 4.2 MiB."])
+    scene()
+  })
+}
+
+test "a home that only a backup has is listed, needs --accept-loss, and isn't brought back"
+    with scenarios {
+  with_two_ages(() => {
+    expect run_command("restore now other --area -1,-3 -1,-3 --out bare").exit_code == 0
+    (first, second) = each(("bare", "now"), ("now", "bare"))
+    findings = """
+      Damaged tables: none
+      Damaged chunks: none
+      Sound: 866 chunks.
+      From {first}: 0 chunks (0 changed by a player).
+      From {second}: 0 chunks (0 changed by a player).
+      Lost chunks: none
+      Slots still in doubt: none
+      Changed chunks that only a backup has: 1
+        14,-2 in {first}
+      Objects left out, because they would be duplicated: none
+      Broken portals and other links: none
+      """
+    command = "repair then {first} {second}"
+    expect run_command(command) == printed([findings, only_reported])
+    expect run_command("{command} --out fixed") == absence_refusal() and not exists("fixed")
+    expect run_command("{command} --out fixed --accept-loss")
+      == printed([findings, "Wrote fixed: 1.1 MiB."])
+    expect chunks_of("fixed") == chunks_of("then")
   })
 }
 

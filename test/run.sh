@@ -90,6 +90,16 @@ expect_exit 0 "$PROGRAM" repair hurt world --out fixed
 expect_text out 'From world: 1,024 chunks (22 changed by a player).'
 diff -r fixed world
 
+# A repair only warns of a deleted region's homes, and a restore brings them back.
+rm hurt/r.0.0.region
+expect_exit 0 "$PROGRAM" repair hurt world
+expect_text out 'Changed chunks that only a backup has: 22'
+expect_exit 1 "$PROGRAM" repair hurt world --out copy
+expect_text err --accept-loss
+[ ! -e copy ]
+expect_exit 0 "$PROGRAM" restore hurt world --area 0,0 31,31 --out restored
+diff -r restored world
+
 expect_exit 1 "$PROGRAM" trim missing --out small
 expect_text err 'no such file or folder'
 
