@@ -328,6 +328,16 @@ fn run_repair(path: Path, backups: [cli.File], options: RepairOptions) {
     }
   }
 
+  // Without consent, the copy has a chunk wherever any backup has a sound one that was changed.
+  claim before output.save(_, saved, _, _) {
+    every backup in backups { Folder.salvage(backup.path()) returned _ }
+      and every Folder.salvage(_) returned found {
+        every position, chunk in found.0.world {
+          if chunk.player_changes > 0 { saved.has(position) or options.accept_loss }
+        }
+      }
+  }
+
   claim before output.save(_, _, sources, _) { has_every_salvaged(sources) }
 
   // The bytes that are kept come from the world that the user named.

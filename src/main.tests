@@ -1020,6 +1020,13 @@ fn absence_refusal() -> CommandResult {
   )
 }
 
+fn double_refusal() -> CommandResult {
+  refusal(
+    "the copy would lack changed chunks that only a backup has, and what's lost or still in doubt "
+      + "might be a home. Leave out --out to see the report, or add --accept-loss"
+  )
+}
+
 test "one lost chunk needs --accept-loss, until a backup fills it" with scenarios {
   with_village(() => {
     put("then", village())
@@ -1218,7 +1225,9 @@ test "a repair's files and report match a plain model" (now: Sketch, first: Sket
     if expected.chunks.is_empty() {
       expect outcome == refusal("the repaired world would have no chunks")
     } else if expected.has_loss and consent == "" {
-      expect outcome == loss_refusal()
+      expect outcome == if expected.lacks_homes { double_refusal() } else { loss_refusal() }
+    } else if expected.lacks_homes and consent == "" {
+      expect outcome == absence_refusal()
     } else {
       saved = files_holding("new", expected.chunks)
       size = report.bytes(saved.sum(((_, bytes)) => bytes.size))

@@ -35,6 +35,8 @@ pub type Harm =
 pub data Sketch {
   things: Map<FewIds, Thing>,
   trimmed: List<(Zone, FewSlots)>,
+  deleted: Zone?,
+  bare_slot: FewSlots,         // no player has changed the chunks in this one
   overwritten: (Zone, Zone)?,  // the first's file is copied over the second's
   harms: List<(Zone, Harm)>,
 } where trimmed.size <= 3, harms.size <= 5
@@ -46,10 +48,10 @@ pub fn Sketch.files(self, name: Str) -> Files {
   var chunks = SavedChunks()
   for zone in Zone.all {
     for slot in 0..3 {
-      if @trimmed.has((zone, slot)) { continue }
+      if @deleted == zone or @trimmed.has((zone, slot)) { continue }
       objects =
         @things.filter((_, thing) => thing.zone == zone and thing.slot == slot).map(object_of)
-      chunk = Chunk { player_changes: u32(slot), objects }
+      chunk = Chunk { player_changes: u32((slot - @bare_slot).abs()), objects }
       position = zone.position_of(slot)
       chunks[position] = record.encode(Record { position, chunk, terrain: name })
     }
@@ -170,7 +172,7 @@ fn section(title: Str, items: [Text]) -> List<Text> {
 
 // ## repair
 
-pub data Outcome { chunks: SavedChunks, report: List<Text>, has_loss: Bool }
+pub data Outcome { chunks: SavedChunks, report: List<Text>, has_loss: Bool, lacks_homes: Bool }
 
 type Objects = List<(Position, Object)>
 
@@ -205,9 +207,29 @@ pub fn repair(files: Files, name: Str, backups: [Text]) -> Outcome {
   in_doubt = found.in_doubt.count(position => not chunks.has(position))
   report += section("Lost chunks", lost.map(position => "{position}"))
   report.push(heading("Slots still in doubt", in_doubt))
+  absent = absent_homes(files, backups, chunks)
+  if absent.size > 0 {
+    report += section("Changed chunks that only a backup has", absent)
+  }
+
   report += section("Objects left out, because they would be duplicated", in_order(left_out))
   report += section("Broken portals and other links", in_order(broken_links(chunks)))
-  Outcome { chunks, report, has_loss: lost.size + in_doubt > 0 }
+  Outcome { chunks, report, has_loss: lost.size + in_doubt > 0, lacks_homes: absent.size > 0 }
+}
+
+fn absent_homes(files: Files, backups: [Text], repaired: SavedChunks) -> List<Text> {
+  var lines = List<(Position, Text)>()
+  for backup in backups {
+    for position, bytes in examine(files, backup).sound {
+      if record.decode(bytes).chunk.player_changes > 0
+          and not repaired.has(position)
+          and lines.all(((listed, _)) => listed != position) {
+        lines.push((position, "{position} in {backup}"))
+      }
+    }
+  }
+
+  in_order(lines)
 }
 
 fn objects_in(chunks: SavedChunks) -> Objects {
