@@ -33,6 +33,13 @@ Positions are a chunk's X,Z, and an area includes both corners. Each command has
 
 **`repair`** keeps every sound chunk, and fills each damaged chunk and each slot in doubt from the first backup that has a sound chunk there, so name the newest first. Backups may be trimmed or damaged themselves. It lists what each one gave, what's lost, the objects that it left out because they would be duplicated, and every broken link. What's lost or still in doubt might be a home, so if there's any, `--out` needs `--accept-loss`.
 
+`--out` also needs that option if a backup has a sound, changed chunk where the repaired world has none, as when a region file was deleted. The report names the first such backup:
+
+    Changed chunks that only a backup has: 1
+      14,-2 in monday
+
+A repair doesn't bring these back, since you may have removed them on purpose. **A restore can:** `worldtrim restore world monday --area 14,-2 14,-2 --out mended`. If either folder is damaged, repair it first, and use that copy.
+
 Terrain is held in memory one region at a time. Trimming a 5 GiB world of 2.3 million chunks took about 200 MB, and under 3 seconds with its files in the disk cache. Checking a 7.7 GiB world of 3.5 million chunks took about 300 MB and 1 to 3 seconds. With every chunk damaged, repairing it from five backups took 900 MB and 25 seconds. The slowest damage that we tried stretches every entry to the end of its file, since each one's checksum has to be worked out. That check took 72 seconds.
 
 ## What's proved
@@ -60,7 +67,7 @@ The proofs follow a world from the bytes that are read to the chunks that are ha
 **Checking and repairing**
 - `check` reads every region file and writes nothing. If it prints a report, it exits with 0 just when the other commands would find no damage in those files. It doesn't look for missing files, duplicated objects or broken links.
 - A repaired copy has every sound chunk of the world, with the bytes that were read.
-- Without `--accept-loss`, it has a chunk in every slot of the world's files, except where a table says that there's none, matches its checksum and points to no other region's chunk. So a home can still be lost without that option: if its file was deleted, or if the backup that fills its place is older than the home.
+- Without `--accept-loss`, it has a chunk in every slot of the world's files, except where a table says that there's none, matches its checksum and points to no other region's chunk. It also has a chunk wherever any named backup has a sound one that a player changed. So a home can still be lost without that option: if its file was deleted and no backup has the home, or if the backup that fills its place is older than the home.
 - A repaired copy never has two objects with the same identity. It has at least one chunk, and its regions are encoded so that they pass `check`.
 - A backup fills just the slots that were found damaged or in doubt, and are still empty. A repair that fails prints no report.
 

@@ -108,7 +108,7 @@ RestoreOptions is cli.Cli { area as "--area X,Z X,Z", out as "-o --out FOLDER" }
 
 data RepairOptions {
   out: cli.File?,     // the new folder for the copy. Without it, you only get the report
-  accept_loss: Bool,  // write the copy even if chunks are lost or still in doubt
+  accept_loss: Bool,  // write the copy even if chunks are lost, in doubt or only in a backup
 }
 
 RepairOptions is cli.Cli { out as "-o --out FOLDER" }
@@ -120,6 +120,8 @@ type Refusal =
   | nothing_to_restore(Rectangle)
   | nothing_to_repair
   | loss_not_accepted
+  | absence_not_accepted
+  | loss_and_absence_not_accepted
 
 Refusal is Shown {
   fn text(self) -> Text {
@@ -132,6 +134,12 @@ Refusal is Shown {
       :loss_not_accepted =>
         "what's lost or still in doubt might be a home. Leave out --out to see the report, "
           + "then name more backups or add --accept-loss"
+      :absence_not_accepted =>
+        "the copy would lack changed chunks that only a backup has. Leave out --out to see the "
+          + "report, then restore them or add --accept-loss"
+      :loss_and_absence_not_accepted =>
+        "the copy would lack changed chunks that only a backup has, and what's lost or still in "
+          + "doubt might be a home. Leave out --out to see the report, or add --accept-loss"
     }
   }
 }
@@ -330,12 +338,15 @@ fn run_repair(path: Path, backups: [cli.File], options: RepairOptions) {
 
   // Without consent, the copy has a chunk wherever any backup has a sound one that was changed.
   claim before output.save(_, saved, _, _) {
-    every backup in backups { Folder.salvage(backup.path()) returned _ }
-      and every Folder.salvage(_) returned found {
-        every position, chunk in found.0.world {
-          if chunk.player_changes > 0 { saved.has(position) or options.accept_loss }
-        }
+    every Folder.salvage(_) returned found {
+      every position, chunk in found.0.world {
+        if chunk.player_changes > 0 { saved.has(position) or options.accept_loss }
       }
+    }
+  }
+
+  claim before output.save(_, _, _, _) {
+    every backup in backups { Folder.salvage(backup.path()) returned _ }
   }
 
   claim before output.save(_, _, sources, _) { has_every_salvaged(sources) }
@@ -354,6 +365,13 @@ fn run_repair(path: Path, backups: [cli.File], options: RepairOptions) {
   for backup in backups {
     invariant identical((repaired.present, repaired.damage), as_read)
     invariant every Folder.salvage(_) returned salvaged { repaired.has_input(salvaged.0) }
+    invariant every Folder.salvage(_) returned salvaged {
+      every position, chunk in salvaged.0.world {
+        if chunk.player_changes > 0 {
+          repaired.merged.world.has(position) or repaired.only_in_backups.has(position)
+        }
+      }
+    }
 
     repaired.fill_from(Folder.salvage(backup.path()).0)
   }
@@ -361,7 +379,7 @@ fn run_repair(path: Path, backups: [cli.File], options: RepairOptions) {
   if repaired.merged.world.is_empty() { fail Refusal.nothing_to_repair }
 
   outcome: Text = if options.out is some(out) {
-    if not options.accept_loss and not repaired.is_complete() { fail Refusal.loss_not_accepted }
+    if not options.accept_loss { refuse_any_loss(repaired) }
     size = repaired.save(out.path())
     "Wrote {out.text()}: {report.bytes(size)}."
   } else {
@@ -370,6 +388,15 @@ fn run_repair(path: Path, backups: [cli.File], options: RepairOptions) {
 
   Console.print(report.repair_summary(repaired, backups.map(backup => backup.text())))
   Console.print(outcome)
+}
+
+fn refuse_any_loss(repaired: Repair) fails Refusal {
+  match (repaired.is_complete(), repaired.only_in_backups.is_empty()) {
+    (true, true) => {}
+    (false, true) => fail :loss_not_accepted
+    (true, false) => fail :absence_not_accepted
+    (false, false) => fail :loss_and_absence_not_accepted
+  }
 }
 
 fn open_to_copy(path: Path) -> Folder {

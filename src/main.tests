@@ -991,11 +991,11 @@ test "a repair keeps the sound chunks, and fills each gap from the first backup 
 
 test "a sound world is simply copied, and takes nothing from a backup" with scenarios {
   with_damage(() => {
-    expect run_command("repair w monday -o new") == printed([
+    expect run_command("repair w sunday -o new") == printed([
       "Damaged tables: none",
       "Damaged chunks: none",
       "Sound: 6 chunks.",
-      "From monday: 0 chunks (0 changed by a player).",
+      "From sunday: 0 chunks (0 changed by a player).",
       "Lost chunks: none",
       "Slots still in doubt: none",
       "Objects left out, because they would be duplicated: none",
@@ -1052,9 +1052,9 @@ test "a repair's --out can't be an input or inside one, even a backup that gives
     with scenarios {
   with_damage(() => {
     name = each("w", "monday", "sunday")
-    expect run_command("repair w monday sunday -o {name}")
+    expect run_command("repair w monday sunday -o {name} --accept-loss")
       == refusal("{name} already exists. Choose a new folder for --out")
-    expect run_command("repair w monday sunday -o {name}/new")
+    expect run_command("repair w monday sunday -o {name}/new --accept-loss")
       == refusal("{name}/new is inside {name}. Choose a folder elsewhere for --out")
   })
 }
@@ -1162,6 +1162,21 @@ test "a home that only a backup has is listed, needs --accept-loss, and isn't br
     expect run_command("{command} --out fixed --accept-loss")
       == printed([findings, "Wrote fixed: 1.1 MiB."])
     expect chunks_of("fixed") == chunks_of("then")
+  })
+}
+
+test "what only a backup has goes by file and slot, and names the first where it's sound and changed"
+    with scenarios {
+  with_village(() => {
+    home = Chunk { player_changes: 1 }
+    put("a", Map.of_pairs([(at(64, 1), home), (at(65, 0), home), (at(320, 0), Chunk {})]))
+    flip("a/r.2.0.region", first_record + 12)
+    put("b", Map.of([at(64, 1), at(65, 0), at(320, 0), at(1, 1)], position => (position, home)))
+    expect run_command("repair w a ./b/").stdout
+      .contains("only a backup has: 3\n  320,0 in ./b/\n  65,0 in ./b/\n  64,1 in a\nObjects")
+
+    flip("w/r.0.0.region", first_record + 12)
+    expect run_command("repair w a -o new") == double_refusal() and not exists("new")
   })
 }
 

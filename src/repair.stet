@@ -15,6 +15,8 @@ pub type Repair {
   // Each has only the chunks that were taken from it, so many backups need no more memory than one.
   pub readonly backups: List<Folder>,
   pub readonly merged: UniqueWorld,
+  // Where `merged` has no chunk but a backup has a changed one, with the first such backup's index.
+  pub readonly only_in_backups: Map<Position, Size>,
 }
   // Every sound chunk is kept, and no backup's takes its place.
   claim every position, chunk in @present.world { @merged.world.get(position) == chunk }
@@ -24,6 +26,10 @@ pub type Repair {
   // Nothing is added, except where there's damage.
   claim every position, _ in @merged.world {
     @present.world.has(position) or @damage.covers(position)
+  }
+  // What only a backup has is missing from the copy, and no later backup can fill it.
+  claim every position, _ in @only_in_backups {
+    not @merged.world.has(position) and not @damage.covers(position)
   }
 
 // Two objects in sound chunks share an identity, and a repair may change neither.
@@ -53,10 +59,11 @@ pub fn Repair.new(take present: Folder, take damage: Damage) -> Repair fails Alr
     if merged.duplicates.first() is some(duplicate) { fail AlreadyDuplicated { duplicate } }
   }
 
-  Repair { present, damage, backups: [], merged }
+  Repair { present, damage, backups: [], merged, only_in_backups: Map() }
 }
 
-// Takes the chunks that are still needed, and nothing else.
+// Takes the chunks that are still needed, and nothing else. Any other changed chunk that the world
+// lacks is only noted, since it may have been removed on purpose.
 pub fn Repair.fill_from(edit self, backup: Folder) {
   claim every position: Position {
     if @damage.covers(position)
@@ -66,6 +73,15 @@ pub fn Repair.fill_from(edit self, backup: Folder) {
     } else {
       @merged.world.get(position) == (old @merged.world).get(position)
     }
+  }
+
+  claim every position: Position {
+    is_noted = backup.world.get(position) is some(chunk)
+      and chunk.player_changes > 0
+      and not @merged.world.has(position)
+      and not (old @only_in_backups).has(position)
+    @only_in_backups.get(position)
+      == if is_noted { old @backups.size } else { (old @only_in_backups).get(position) }
   }
 
   claim every other: Folder {
@@ -86,6 +102,14 @@ pub fn Repair.fill_from(edit self, backup: Folder) {
     }
 
     @merged.add(position, chunk)
+  }
+
+  for position, chunk in backup.world {
+    if chunk.is_changed()
+        and not @merged.world.has(position)
+        and not @only_in_backups.has(position) {
+      @only_in_backups[position] = @backups.size
+    }
   }
 
   @backups.push(taken)

@@ -68,6 +68,9 @@ pub fn repair_summary(repair: Repair, names: [Str]) -> Text {
   }
 
   in_doubt = repair.slots_in_doubt()
+  only_in_backups = repair.only_in_backups.entry_list()
+    .sorted_by(entry => file_order(entry.key))
+    .map(entry => "{entry.key} in {names[entry.value]}")
   duplicates = repair.merged.duplicates
     .sorted_by(duplicate => file_order(duplicate.position))
     .map(describe_duplicate)
@@ -76,6 +79,10 @@ pub fn repair_summary(repair: Repair, names: [Str]) -> Text {
     .map(link => describe_broken(link, was_broken: false))
   lines.push(section("Lost chunks", repair.lost_chunks().map(position => position.text())))
   lines.push("Slots still in doubt: {if in_doubt == 0 { "none" } else { in_doubt.with_commas() }}")
+  if not only_in_backups.is_empty() {
+    lines.push(section("Changed chunks that only a backup has", only_in_backups))
+  }
+
   lines.push(section(duplicates_title, duplicates))
   lines.push(section(broken_links_title, broken))
   lines.join("\n")
