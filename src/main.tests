@@ -611,6 +611,38 @@ test "a restore fails if the world or the backup changes before the copy is fini
   })
 }
 
+fn with_two_ages(scene: fn()) {
+  with_village(() => {
+    expect run_command("generate --out now --seed 20 --days 30 --players 2 --radius 20")
+      == printed(["Wrote now: 1,255 chunks, 1.5 MiB."])
+    expect run_command("generate --out then --seed 20 --days 10 --players 2 --radius 20")
+      == printed(["Wrote then: 866 chunks, 1.1 MiB."])
+    expect run_command("generate --out other --seed 1 --days 30 --players 2 --radius 20")
+      == printed(["Wrote other: 1,201 chunks, 4.2 MiB."])
+    scene()
+  })
+}
+
+test "a restore says that it replaces a home with bare land" with scenarios {
+  with_two_ages(() => {
+    expect run_command("restore now other --area -1,-3 -1,-3 --out bare") == printed([
+      "Restoring 1 chunk in -1,-3 to -1,-3.",
+      "Chunks that lose player changes: 1",
+      "  -1,-3 goes from 344 to 0",
+      "Objects left out, because they would be duplicated: none",
+      "Objects removed with the chunks that are replaced: 4",
+      "  bed #5 at -1,-3",
+      "  chest #6 at -1,-3",
+      "  cart #8 at -1,-3",
+      "  portal #11 at -1,-3",
+      "Broken portals and other links: 2",
+      "  portal #12 at -4,-5 links to #11 at -1,-3, but that object isn't there",
+      "  pet #7 at -11,0 links to #5 at -1,-3, but that object isn't there",
+      "Wrote bare: 1.5 MiB.",
+    ])
+  })
+}
+
 // ## trim, after a restore has left links pointing at the wrong chunks
 
 test "a trim keeps a home's pet that has moved since the backup" with scenarios {
@@ -647,6 +679,18 @@ test "a trim keeps a portal that isn't where a kept one says" with scenarios {
     expect run_command("restore world backup --area 0,-20 20,20 --out mended") == printed([
       "Restoring 743 chunks in 0,-20 to 20,20.",
       "Not in the backup, so left alone: 51 chunks (0 changed by a player).",
+      "Chunks that lose player changes: 11",
+      "  4,-17 goes from 187 to 0",
+      "  4,-5 goes from 137 to 0",
+      "  2,-4 goes from 187 to 0",
+      "  3,-4 goes from 557 to 0",
+      "  3,-3 goes from 311 to 0",
+      "  4,-3 goes from 515 to 0",
+      "  3,-2 goes from 198 to 0",
+      "  5,-2 goes from 40 to 0",
+      "  2,-1 goes from 357 to 0",
+      "  5,-1 goes from 59 to 0",
+      "  6,-1 goes from 309 to 0",
       "Objects left out, because they would be duplicated: 5",
       "  portal #8 at 5,-20 is already at -2,12",
       "  bed #1 at 10,-2 is already at -4,7",
@@ -689,6 +733,17 @@ test "a trim keeps a portal that links to a kept object, and the chunk that it n
     expect run_command("restore world other --area 0,-20 20,20 --out mended2") == printed([
       "Restoring 613 chunks in 0,-20 to 20,20.",
       "Not in the backup, so left alone: 143 chunks (1 changed by a player).",
+      "Chunks that lose player changes: 10",
+      "  4,-5 goes from 137 to 0",
+      "  2,-4 goes from 187 to 0",
+      "  3,-4 goes from 557 to 0",
+      "  3,-3 goes from 311 to 0",
+      "  4,-3 goes from 515 to 0",
+      "  3,-2 goes from 198 to 0",
+      "  5,-2 goes from 40 to 0",
+      "  2,-1 goes from 357 to 0",
+      "  5,-1 goes from 59 to 0",
+      "  6,-1 goes from 309 to 0",
       "Objects left out, because they would be duplicated: 6",
       "  chest #14 at 7,-4 is already at -2,5",
       "  cart #4 at 1,3 is already at -4,7",
@@ -1123,18 +1178,6 @@ test "a generated world with an overwritten file is repaired from two backups" w
     for name in ["r.-1.-1.region", "r.0.-1.region", "r.0.0.region"] {
       expect read_file_bytes("fixed/{name}") == read_file_bytes("world/{name}")
     }
-  })
-}
-
-fn with_two_ages(scene: fn()) {
-  with_village(() => {
-    expect run_command("generate --out now --seed 20 --days 30 --players 2 --radius 20")
-      == printed(["Wrote now: 1,255 chunks, 1.5 MiB."])
-    expect run_command("generate --out then --seed 20 --days 10 --players 2 --radius 20")
-      == printed(["Wrote then: 866 chunks, 1.1 MiB."])
-    expect run_command("generate --out other --seed 1 --days 30 --players 2 --radius 20")
-      == printed(["Wrote other: 1,201 chunks, 4.2 MiB."])
-    scene()
   })
 }
 
