@@ -854,6 +854,55 @@ test "a restore's files and report match a plain model" (
   })
 }
 
+// These go by file name and then by slot, which isn't the order of their numbers.
+table Plot  | position: Position {
+  west      | at(-1, 0)
+  far_east  | at(320, 0)
+  east      | at(65, 0)
+  southeast | at(64, 1)
+}
+
+table Building    | changes: u32 {
+  nothing         | 0
+  torch           | 1
+  nearly_a_castle | 4_999
+  castle          | 5_000
+  largest         | 4_294_967_295
+}
+
+fn built(plots: Map<Plot, Building>) -> World {
+  var world = Map.of_pairs([(at(66, 0), Chunk {})])  // So there's always something to restore.
+  for plot, building in plots {
+    world[plot.position] = Chunk { player_changes: building.changes }
+  }
+
+  world
+}
+
+test "a restore lists just the chunks that have fewer player changes in its copy" (
+  now: Map<Plot, Building>,
+  then: Map<Plot, Building>,
+) with scenarios {
+  with_village(() => {
+    put("now", built(now))
+    put("then", built(then))
+    command = "restore now then --area {each("-1,0 320,1", "65,0 66,1")}"
+    reports = [run_command(command).stdout, run_command("{command} -o new").stdout]
+
+    saved = chunks_of("new")
+    lines = Plot.all.filter_map(plot => {
+      before = Int((try now.get(plot)).changes)
+      after = Int(saved[plot.position].player_changes)
+      if after >= before { return none }
+      "  {plot.position} goes from {before.with_commas()} to {after.with_commas()}\n"
+    })
+
+    heading = "Chunks that lose player changes: {lines.size}\n"
+    list: Text = if lines.is_empty() { "" } else { heading + lines.join("") }
+    for text in reports { expect text.contains(".\n{list}Objects left out") }
+  })
+}
+
 // ## check
 
 const table_checksum = 4
