@@ -17,6 +17,7 @@
 11. A map shows just what a trim with the same options keeps.
 12. A symbolic link never hides a running game.
 13. Without `--accept-loss`, a repaired copy has a chunk wherever a backup has a sound one that we changed.
+14. A restore tells us of every chunk that loses player changes.
 
 ## Other rules
 - Only a changed chunk gets a margin. One that's visited or linked is kept alone.
@@ -43,6 +44,6 @@
 - A table is damaged if it's cut short, lacks `WTR1`, fails its checksum, gives one sector to two sound chunks, or has an entry that points to a valid record of another region's chunk, after the header and within the file. Each of its slots without a sound chunk is in doubt. In any other table, an entry with a size above 0 and no sound chunk is a damaged chunk.
 - An empty slot, a missing file or missing padding, even the header's, isn't damage. So `check` passes a world whose region was deleted, and a repair only lists the changed chunks that its backups have there.
 - A repair leaves out a backup's object if its identity is already there. Sound chunks come first, then the backups as named, each in the lists' order.
-- The lists of a check or a repair go by region file name in byte order, then slot, then an object's place in its chunk, whichever folder the chunk came from.
+- The lists of a check or a repair, and a restore's chunks that lose player changes, go by region file name in byte order, then slot, then an object's place in its chunk, whichever folder the chunk came from.
 - A repair is refused, even without `--out`, if the world's sound chunks hold an identity twice, naming a pair, or if it would leave no chunks. A refusal prints no report.
 - A repair reports the whole repaired world's broken links by a restore's rules, and doesn't mark those that were already broken.

@@ -27,7 +27,12 @@ Positions are a chunk's X,Z, and an area includes both corners. Each command has
 
     Dropping 36 chunks in 15,-3 to 18,5.
 
-**`restore`** takes the chunks that the backup has in the area, and all others from the world. It lists the objects that it left out because they would be duplicated, those that disappear with the replaced chunks, and each portal or other link that's broken afterward.
+**`restore`** takes the chunks that the backup has in the area, and all others from the world. It lists each replaced chunk that has fewer player changes in the backup, if there are any, and goes ahead all the same, so read this before you delete the original:
+
+    Chunks that lose player changes: 1
+      5,5 goes from 5,000 to 0
+
+Only the counts are compared, so a different building with as many changes isn't listed. Next come the objects that it left out because they would be duplicated, those that disappear with the replaced chunks, and each portal or other link that's broken afterward.
 
 **`check`** lists the damaged sector tables and the damaged chunks, and counts the sound chunks. Under a damaged table, each slot without a sound chunk is *in doubt*. [NOTES.md](NOTES.md) has the exact rules. `map`, `trim` and `restore` stop at any damage.
 
@@ -63,6 +68,7 @@ The proofs follow a world from the bytes that are read to the chunks that are ha
 - A restored chunk has the backup's terrain, and only the backup's objects. An object is left out only if its identity is already in the copy, and it's then noted as a duplicate.
 - The search for broken links finds each one whose object isn't where it points, and each portal whose partner doesn't link back to both its identity and its chunk. It finds no others.
 - The search for removed objects finds exactly those whose identities are gone.
+- The search for chunks that lose player changes finds exactly those that have fewer in the copy, with both counts.
 
 **Checking and repairing**
 - `check` reads every region file and writes nothing. If it prints a report, it exits with 0 just when the other commands would find no damage in those files. It doesn't look for missing files, duplicated objects or broken links.
@@ -83,7 +89,7 @@ Each region's chunks are decoded just before they're saved, and compared with wh
 - That the encodings and the files' names are FORMAT.md's, by examples worked by hand and a separate reader in Python.
 - That the commands succeed on sound worlds, and that each file holds its encoded region.
 - That a chunk full of links, an identity that many links and objects share, or a wide margin around many homes, doesn't make a command slow.
-- That a trim keeps no more than the rules call for, and that a restore's report prints what the searches find, against plain models. The restore's model also tests which duplicate survives, and the order of a restored chunk's objects.
+- That a trim keeps no more than the rules call for, and that a restore's report prints what the searches find, including the order of the chunks that lose player changes, against plain models. The restore's model also tests which duplicate survives, and the order of a restored chunk's objects.
 - Against a plain model: whether damage is called a table's or a chunk's, the reports of `check` and `repair`, that backups are tried in the order named, that a filled chunk has its backup's terrain, and that a repair asks for `--accept-loss` only if it has to.
 - That `check` and `repair` refuse what the other commands do apart from damage, such as a misnamed file, and stay quick on wrecked tables.
 - Parsing the command line, the messages, the maps and the generator.

@@ -13,6 +13,9 @@ pub table Fault | description: Str {
 
 pub data BrokenLink { source: Placed, link: Link, fault: Fault }
 
+// A chunk's number of player changes, before and after a restore that lowers it.
+pub data Setback { position: Position, before: Int, after: Int }
+
 pub fn broken_links(world: World) -> List<BrokenLink> {
   // Every link that leads to nothing is listed.
   claim every position, chunk in world {
@@ -106,6 +109,23 @@ fn broken_link(world: World, index: Index, source: Placed) -> BrokenLink? {
   } else {
     none
   }
+}
+
+pub fn setbacks(before: World, after: World) -> List<Setback> {
+  claim every setback: Setback {
+    result.has(setback)
+      == (before.get(setback.position) is some(replaced)
+        and after.get(setback.position) is some(restored)
+        and setback.before == replaced.player_changes
+        and setback.after == restored.player_changes
+        and setback.after < setback.before)
+  }
+
+  before.filter_map((position, chunk) => {
+    left = (try after.get(position)).player_changes
+    if left >= chunk.player_changes { return none }
+    Setback { position, before: chunk.player_changes, after: left }
+  })
 }
 
 // The objects whose identities are no longer anywhere in the world.

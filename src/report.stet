@@ -1,5 +1,5 @@
 // Puts results into words.
-import ./aftermath { BrokenLink }
+import ./aftermath { BrokenLink, Setback }
 import ./damage { Damage }
 import ./geometry { Position, Rectangle }
 import ./keep { Plan, Reason }
@@ -37,6 +37,13 @@ pub fn restore_summary(
   unsaved = present.filter((position, _) => area.has(position) and not backup.has(position))
   if not unsaved.is_empty() {
     lines.push("Not in the backup, so left alone: {chunks_and_changes(unsaved)}.")
+  }
+
+  setbacks = aftermath.setbacks(present, merged.world)
+    .sorted_by(setback => file_order(setback.position))
+    .map(describe_setback)
+  if not setbacks.is_empty() {
+    lines.push(section("Chunks that lose player changes", setbacks))
   }
 
   duplicates = merged.duplicates.map(describe_duplicate)
@@ -102,6 +109,10 @@ fn section(title: Str, items: [Text]) -> Text {
 
 fn describe(object: Object, position: Position) -> Text {
   "{object.kind.name} #{object.id} at {position}"
+}
+
+fn describe_setback(setback: Setback) -> Text {
+  "{setback.position} goes from {setback.before.with_commas()} to {setback.after.with_commas()}"
 }
 
 fn describe_duplicate(duplicate: Duplicate) -> Text {
