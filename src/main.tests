@@ -643,6 +643,30 @@ test "a restore says that it replaces a home with bare land" with scenarios {
   })
 }
 
+test "a link that was already broken is marked, though the restore moves its pet" with scenarios {
+  with_two_ages(() => {
+    expect run_command("restore now other --area -1,-3 -1,-3 --out bare").exit_code == 0
+    expect run_command("restore bare then --area -11,0 13,11") == printed([
+      "Restoring 276 chunks in -11,0 to 13,11.",
+      "Not in the backup, so left alone: 24 chunks (0 changed by a player).",
+      "Chunks that lose player changes: 1",
+      "  -3,1 goes from 221 to 0",
+      "Objects left out, because they would be duplicated: none",
+      "Objects removed with the chunks that are replaced: 4",
+      "  chest #13 at -3,1",
+      "  portal #15 at -3,1",
+      "  portal #17 at 12,9",
+      "  pet #3 at 3,10",
+      "Broken portals and other links: 4",
+      "  portal #12 at -4,-5 links to #11 at -1,-3, but that object isn't there (already broken)",
+      "  portal #14 at -1,-2 links to #15 at -3,1, but that object isn't there",
+      "  portal #16 at 4,-5 links to #17 at 12,9, but that object isn't there",
+      "  pet #7 at 13,11 links to #5 at -1,-3, but that object isn't there (already broken)",
+      "Nothing was written. Add --out FOLDER to write the restored world.",
+    ])
+  })
+}
+
 // ## trim, after a restore has left links pointing at the wrong chunks
 
 test "a trim keeps a home's pet that has moved since the backup" with scenarios {
