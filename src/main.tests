@@ -845,22 +845,20 @@ fn slow_restore(now: Items, then: Items, restored: [Spot]) -> (Items, List<Text>
 
   for (id, item) in left {
     line = broken_line(left, id, item) else continue
-    was_broken = now.has((id, item)) and broken_line(now, id, item) is not none
+    was_broken = now.any(((other_id, other)) => {
+      (other_id, other.is_portal, other.link) == (id, item.is_portal, item.link)
+        and broken_line(now, other_id, other) is not none
+    })
+
     lines.push(if was_broken { "{line} (already broken)" } else { line })
   }
 
   (left, lines)
 }
 
-test "a restore's files and report match a plain model" (
-  now: Map<TinyId, Item>,
-  then: Items,
-  a: Spot,
-  b: Spot,
-) with scenarios {
+fn compare_with_slow_restore(present: Items, then: Items, a: Spot, b: Spot) {
   spots: List<Spot> = [-2, -1, 0, 1]
   restored = spots.filter(spot => min(a, b) <= spot <= max(a, b))
-  present: Items = now.map((id, item) => (id, item))
   (left, lines) = slow_restore(present, then, restored)
   var expected = saved_chunks(row_of(spots, left), "new")
   for position, bytes in saved_chunks(row_of(spots, left), "old") {
@@ -876,6 +874,36 @@ test "a restore's files and report match a plain model" (
     expect listed.sorted().join("\n") == lines.sorted().join("\n")
     for (path, bytes) in files_holding("new", expected) { expect read_file_bytes(path) == bytes }
   })
+}
+
+test "a restore's files and report match a plain model" (
+  now: Map<TinyId, Item>,
+  then: Items,
+  a: Spot,
+  b: Spot,
+) with scenarios {
+  compare_with_slow_restore(now.map((id, item) => (id, item)), then, a, b)
+}
+
+// How an item was in the backup.
+type Past = elsewhere(Spot) | other_kind(Spot) | other_link(TinyId, Spot)
+
+test "a restore matches the model when the backup has the same identities, moved or altered" (
+  items: Map<TinyId, (Item, Past)>,
+  a: Spot,
+  b: Spot,
+) with scenarios {
+  then = items.map(
+    (id, (item, past)) => (
+      id,
+      match past {
+        :elsewhere(spot) => Item { ..item, spot }
+        :other_kind(spot) => Item { ..item, spot, is_portal: not item.is_portal }
+        :other_link(target, spot) => Item { ..item, link: (target, spot) }
+      },
+    )
+  )
+  compare_with_slow_restore(items.map((id, (item, _)) => (id, item)), then, a, b)
 }
 
 // These go by file name and then by slot, which isn't the order of their numbers.
