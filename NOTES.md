@@ -39,6 +39,7 @@
 - A restore is refused if the world has duplicates that it wouldn't replace, and names a pair.
 - A portal with no link, or that links to itself by both its identity and its chunk, is unlit and isn't reported. A portal that leads to an unlit one is.
 - A linked portal is broken unless its partner links back to it. A restore reports broken links, marks those that were already broken, mends none, and still exits with 0.
+- A link was already broken if the world has an object with the same identity, kind and link, in any chunk, whose link is broken there for any reason.
 - A square of the text map that covers several chunks shows the first of changed, linked, margin and visited that it has. It looks dropped only if all of it is.
 - A chunk is sound if its table entry points to a valid record of that very position, after the header and within the file. Nothing else matters, and free sectors are never searched.
 - A table is damaged if it's cut short, lacks `WTR1`, fails its checksum, gives one sector to two sound chunks, or has an entry that points to a valid record of another region's chunk, after the header and within the file. Each of its slots without a sound chunk is in doubt. In any other table, an entry with a size above 0 and no sound chunk is a damaged chunk.

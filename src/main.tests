@@ -536,6 +536,18 @@ test "a portal that a restore breaks isn't called already broken" with scenarios
   })
 }
 
+test "a link was already broken if any object like it had any fault" with scenarios {
+  with_village(() => {
+    // Only the one at 1,0 is broken, since the partner doesn't lead back to it.
+    gate = holding([portal(1, 2, at(5, 0))])
+    partner = holding([portal(2, 1, at(0, 0))])
+    put("now", Map.of_pairs([(at(0, 0), gate), (at(1, 0), gate), (at(5, 0), partner)]))
+    put("then", Map.of_pairs([(at(1, 0), Chunk {}), (at(5, 0), Chunk {})]))
+    expect run_command("restore now then --area 1,0 5,0").stdout
+      .contains("#1 at 0,0 links to #2 at 5,0, but that object isn't there (already broken)\n")
+  })
+}
+
 test "without --out, restore only reports" with scenarios {
   with_backup(() => {
     expect run_command("restore now then --area 1,-1 -1,1") == printed([

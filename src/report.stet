@@ -49,9 +49,9 @@ pub fn restore_summary(
   duplicates = merged.duplicates.map(describe_duplicate)
   lost = aftermath.lost_objects(present, merged.world)
     .map(placed => describe(placed.object, placed.position))
-  broken_before = Set.of(aftermath.broken_links(present).map(link => link.source))
+  broken_before = Set.of(aftermath.broken_links(present).map(link => link.source.object))
   broken = aftermath.broken_links(merged.world)
-    .map(link => describe_broken(link, broken_before.has(link.source)))
+    .map(link => describe_broken(link, broken_before.has(link.source.object)))
   lines.push(section(duplicates_title, duplicates))
   lines.push(section("Objects removed with the chunks that are replaced", lost))
   lines.push(section(broken_links_title, broken))
