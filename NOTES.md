@@ -1,8 +1,5 @@
 # Notes
 
-## Open questions
-- Should `--drop` be able to remove a home, its margin or one end of a link? Its ticket says that the chunks in the rectangle are dropped, but doesn't mention rules 1 and 2 below, and SPEC.md says that these are always kept. So they stay, even in the rectangle, and the rest of it goes.
-
 ## Rules that must always hold
 1. A chunk that one of us changed is never trimmed, and nor is the margin that we chose around it.
 2. Trimming never cuts a link. If it keeps an object, it keeps every object that this one links to, and every object that links to this one, wherever they are now. A link's own chunk and the chunk that it names are kept or dropped together too.
@@ -23,7 +20,7 @@
 - Only a changed chunk gets a margin. One that's visited or linked is kept alone.
 - Links count in both directions and for every kind of object, and chains are followed from every kept chunk, not only from changed ones.
 - A link keeps the chunk that it names even if its identity is nowhere in the world, and every chunk that holds that identity even if the named chunk is missing or holds it too. A missing chunk or identity joins nothing, and nor does an identity that no link names.
-- In the rectangle of `--drop`, a visit is no reason to keep a chunk. One that's kept there for a link counts as linked, however long it was visited. A chunk outside that was kept only for a link to a dropped one goes too, and the `Dropping` line doesn't count it.
+- `--drop` never removes a home, its margin or one end of a link. In its rectangle, a visit is no reason to keep a chunk. One that's kept there for a link counts as linked, however long it was visited. A chunk outside that was kept only for a link to a dropped one goes too, and the `Dropping` line doesn't count it.
 - If `--drop` is given twice, the last one counts, as with `--area`.
 - A trim rewrites no link. The picture draws a link's line only to the chunk that it names, and a restore reports a link to an object that has moved as broken.
 - A damaged region file, in a world or a backup, stops a map, a trim or a restore, since an unreadable chunk might be a home. Damage stops a restore even inside its rectangle. Only `check` and `repair` read past it.
