@@ -75,6 +75,7 @@ pub fn Repair.fill_from(edit self, backup: Folder) {
     }
   }
 
+  // A position keeps the first backup that it's noted for.
   claim every position: Position {
     is_noted = backup.world.get(position) is some(chunk)
       and chunk.player_changes > 0
@@ -89,6 +90,7 @@ pub fn Repair.fill_from(edit self, backup: Folder) {
   }
 
   claim @has_input(backup)
+  claim identical((@present, @damage), (old @present, old @damage))
 
   taken = backup.only(position => @damage.covers(position) and not @merged.world.has(position))
   for position, chunk in taken.world {
