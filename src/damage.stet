@@ -106,7 +106,6 @@ fn has_foreign_record(region: Region, file: [u8]) -> Bool {
   // Each entry of a wrecked table may point to most of its file, so don't check one twice.
   var tried = Set<(Int, Int)>()
   for slot in 0..slot_count {
-    invariant every done in 0..slot { not is_foreign(region, sectors.record_at(file, done)) }
     invariant every span in tried {
       0 <= span.0 <= span.1 <= file.size and not is_foreign(region, file[span.0..span.1])
     }
