@@ -45,6 +45,9 @@ pub AlreadyDuplicated is Shown {
 // Starts with the world's sound chunks, so that their objects are the ones that survive.
 pub fn Repair.new(take present: Folder, take damage: Damage) -> Repair fails AlreadyDuplicated {
   claim if has_unique_ids((old present).world) { succeeds }
+  claim if succeeds {
+    identical((result.present, result.damage), (old present, old damage))
+  }
 
   var merged = UniqueWorld()
   for position, chunk in present.world {
