@@ -45,7 +45,7 @@ Only the counts are compared, so a different building with as many changes isn't
 
 A repair doesn't bring these back, since you may have removed them on purpose. **A restore can:** `worldtrim restore world monday --area 14,-2 14,-2 --out mended`. If either folder is damaged, repair it first, and use that copy.
 
-Terrain is held in memory one region at a time. Trimming a 5 GiB world of 2.3 million chunks took about 200 MB, and under 3 seconds with its files in the disk cache. Checking a 7.7 GiB world of 3.5 million chunks took about 300 MB and 1 to 3 seconds. With every chunk damaged, repairing it from five backups took 900 MB and 25 seconds. The slowest damage that we tried stretches every entry to the end of its file, since each one's checksum has to be worked out. That check took 72 seconds.
+Terrain is held in memory one region at a time. Trimming a 5 GiB world of 2.3 million chunks took about 200 MB, and under 3 seconds with its files in the disk cache. Checking a 7.7 GiB world of 3.5 million chunks took about 300 MB and 1 to 3 seconds. With every chunk damaged, repairing it from five backups took 900 MB and 25 seconds. The slowest damage that we tried stretches every entry to the end of its file, since each one's checksum has to be worked out. That check took 72 seconds. The same goes for entries that seem to start another region's record: a hand-made table with 1,024 different ones, of 256 MiB each, took 22 seconds.
 
 ## What's proved
 The proofs follow a world from the bytes that are read to the chunks that are handed over to be written. Three things are only tested, for every command: that each file on disk then holds those chunks, that the printed reports, counts and maps show what was decided, and that the command succeeds when it should.

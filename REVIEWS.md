@@ -1,4 +1,5 @@
 # Reviews
+Each describes the program at the commit that it names. Both bugs have since been fixed, and so have points 1, 2 and 9. The owner asked for no change on the other points.
 
 ## 2027-01-08, at a54d21a
 One bug, which needs an unusual world folder. None in `--drop`.
