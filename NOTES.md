@@ -3,18 +3,15 @@
 ## Rules that must always hold
 1. A chunk that one of us changed is never trimmed, and nor is the margin that we chose around it.
 2. Trimming never cuts a link. If it keeps an object, it keeps every object that this one links to, and every object that links to this one, wherever they are now. A link's own chunk and the chunk that it names are kept or dropped together too.
-3. A kept chunk is the same in the copy, byte for byte.
-4. A restore never leaves two objects with the same identity.
-5. A restore changes nothing outside its rectangle.
-6. A restore tells us of every broken portal, and of every object that it would have duplicated.
-7. Our world and our backups are never written to, and a copy appears whole or not at all.
-8. A repair keeps every sound chunk of our world byte for byte, and never drops a damaged one without our consent.
-9. A repaired copy passes `check`, and never has two objects with the same identity.
-10. `check` passes just those worlds that the other commands can open.
-11. A map shows just what a trim with the same options keeps.
-12. A symbolic link never hides a running game.
-13. Without `--accept-loss`, a repaired copy has a chunk wherever a backup has a sound one that we changed.
-14. A restore tells us of every chunk that loses player changes.
+3. A kept chunk is the same in the copy, byte for byte, and a repair keeps every sound chunk of our world.
+4. A map shows just what a trim with the same options keeps.
+5. Neither a restore nor a repair ever leaves two objects with the same identity.
+6. A restore changes nothing outside its rectangle.
+7. A restore tells us of every broken portal, every object that it would have duplicated, and every chunk that loses player changes.
+8. `check` passes just those worlds that the other commands can open, and it passes every repaired copy.
+9. Unless we consent with `--accept-loss`, a repair drops no damaged chunk, and its copy has a chunk wherever a backup has a sound one that we changed.
+10. Our world and our backups are never written to, and a copy appears whole or not at all.
+11. A symbolic link never hides a running game.
 
 ## Other rules
 - Only a changed chunk gets a margin. One that's visited or linked is kept alone.
