@@ -28,8 +28,11 @@ fn village() -> World {
   world
 }
 
+fn with_empty_disk(scene: fn()) { scenarios.run(main, autostart: false, scene) }
+
+// The village is in the folder `w`.
 fn with_village(scene: fn()) {
-  scenarios.run(main, autostart: false, () => {
+  with_empty_disk(() => {
     put("w", village())
     scene()
   })
@@ -56,7 +59,7 @@ fn refusal(message: Str) -> CommandResult {
 // ## generate
 
 test "a seed always gives the same world, which the other commands can read" with scenarios {
-  with_village(() => {
+  with_empty_disk(() => {
     for arguments in ["-o a", "-o b", "-o c --seed 2"] {
       expect run_command("generate --radius 3 --days 2 {arguments}").exit_code == 0
     }
@@ -68,7 +71,7 @@ test "a seed always gives the same world, which the other commands can read" wit
 }
 
 test "generate refuses impossible numbers" with scenarios {
-  with_village(() => {
+  with_empty_disk(() => {
     option = each(
       "--players 0",
       "--players 92337203685477580",
@@ -142,7 +145,7 @@ test "the picture shows the home, and its portal's link" with scenarios {
 
 test "the picture rings the chunk that an object has moved to, and draws no line to it"
     with scenarios {
-  with_village(() => {
+  with_empty_disk(() => {
     put("moved", Map.of_pairs([
       (at(0, 0), Chunk { player_changes: 1, objects: [portal(1, 2, at(7, 0))] }),
       (at(7, 0), Chunk {}),
@@ -173,7 +176,7 @@ test "a wider margin or a shorter visit keeps more" with scenarios {
 }
 
 test "the default margin is four chunks" with scenarios {
-  with_village(() => {
+  with_empty_disk(() => {
     near = Map.of_pairs([(at(0, 0), Chunk { player_changes: 1 }), (at(4, 4), Chunk {})])
     put("farm", near)
     put("farm", Map.of_pairs([(at(-5, 0), Chunk {})]))
@@ -295,7 +298,7 @@ fn region_files() -> Map<Text, List<u8>> {
 // ## --drop
 
 fn with_generated_world(scene: fn()) {
-  with_village(() => {
+  with_empty_disk(() => {
     expect run_command("generate --out world --seed 7 --days 30 --players 2 --radius 24")
       == printed(["Wrote world: 1,370 chunks, 2.5 MiB."])
     scene()
@@ -393,7 +396,7 @@ test "a map shows just what a trim keeps, and both count what it drops" (
 
   min_visit = if counts_every_visit { "0s" } else { "1m" }
   options = "--margin 1 --min-visit {min_visit} --drop {a.0},{a.1} {b.0},{b.1}"
-  with_village(() => {
+  with_empty_disk(() => {
     put("land", world)
     drawn = run_command("map land --area -3,-3 3,3 {options}").stdout.lines().map(line => "{line}")
     trimmed = run_command("trim land -o small {options}")
@@ -433,7 +436,7 @@ test "the last --drop counts" with scenarios {
 }
 
 test "a trim that would drop everything is refused" with scenarios {
-  with_village(() => {
+  with_empty_disk(() => {
     put("lake", Map.of_pairs([(at(0, 0), Chunk { visit_seconds: 999 })]))
     expect run_command("trim lake -o small --drop 0,0 0,0")
       == refusal("nothing would be kept. Try a lower --min-visit or a smaller --drop")
@@ -442,7 +445,7 @@ test "a trim that would drop everything is refused" with scenarios {
 }
 
 test "the help describes --drop" with scenarios {
-  with_village(() => {
+  with_empty_disk(() => {
     expect run_command("{each("trim", "map")} --help").stdout
       .contains("--drop X,Z X,Z    drop this rectangle, however long it was visited.")
   })
@@ -455,7 +458,7 @@ const cart = Object { id: 3, kind: :cart }
 // Since the backup, the cart has left home, and the portal there has been rebuilt to lead
 // elsewhere.
 fn with_backup(scene: fn()) {
-  with_village(() => {
+  with_empty_disk(() => {
     put(
       "then",
       Map.of_pairs([
@@ -502,7 +505,7 @@ test "restore brings back the old terrain, and reports duplicates and broken por
 }
 
 test "a rectangle that cuts through regions leaves the bytes around it alone" with scenarios {
-  with_village(() => {
+  with_empty_disk(() => {
     var field = World()
     for x in -2..=1 {
       for z in -2..=1 { field[at(x, z)] = Chunk {} }
@@ -527,7 +530,7 @@ test "a rectangle that cuts through regions leaves the bytes around it alone" wi
 }
 
 test "a portal that a restore breaks isn't called already broken" with scenarios {
-  with_village(() => {
+  with_empty_disk(() => {
     twins = holding([Object { id: 2, kind: :portal }, portal(2, 1, at(0, 0))])
     put("now", Map.of_pairs([(at(0, 0), holding([portal(1, 2, at(5, 0))])), (at(5, 0), twins)]))
     put("then", Map.of_pairs([(at(5, 0), Chunk {})]))
@@ -537,7 +540,7 @@ test "a portal that a restore breaks isn't called already broken" with scenarios
 }
 
 test "a link was already broken if any object like it had any fault" with scenarios {
-  with_village(() => {
+  with_empty_disk(() => {
     // Only the one at 1,0 is broken, since the partner doesn't lead back to it.
     gate = holding([portal(1, 2, at(5, 0))])
     partner = holding([portal(2, 1, at(0, 0))])
@@ -624,7 +627,7 @@ test "a restore fails if the world or the backup changes before the copy is fini
 }
 
 fn with_two_ages(scene: fn()) {
-  with_village(() => {
+  with_empty_disk(() => {
     expect run_command("generate --out now --seed 20 --days 30 --players 2 --radius 20")
       == printed(["Wrote now: 1,255 chunks, 1.5 MiB."])
     expect run_command("generate --out then --seed 20 --days 10 --players 2 --radius 20")
@@ -682,7 +685,7 @@ test "a link that was already broken is marked, though the restore moves its pet
 // ## trim, after a restore has left links pointing at the wrong chunks
 
 test "a trim keeps a home's pet that has moved since the backup" with scenarios {
-  with_village(() => {
+  with_empty_disk(() => {
     pet = Object { id: 2, kind: :pet }
     old_bed = Object { id: 1, kind: :bed, link: Link { id: 2, position: at(0, 0) } }
     new_bed = Object { ..old_bed, link: Link { id: 2, position: at(50, 50) } }
@@ -707,7 +710,7 @@ fn has_chunk(name: Str, position: Position) -> Bool {
 }
 
 test "a trim keeps a portal that isn't where a kept one says" with scenarios {
-  with_village(() => {
+  with_empty_disk(() => {
     expect run_command("generate --out world --seed 12 --days 30 --players 2 --radius 20")
       == printed(["Wrote world: 1,403 chunks, 3.5 MiB."])
     expect run_command("generate --out backup --seed 10 --days 30 --players 1 --radius 20")
@@ -761,7 +764,7 @@ test "a trim keeps a portal that isn't where a kept one says" with scenarios {
 
 test "a trim keeps a portal that links to a kept object, and the chunk that it names"
     with scenarios {
-  with_village(() => {
+  with_empty_disk(() => {
     expect run_command("generate --out world --seed 12 --days 30 --players 2 --radius 20")
       == printed(["Wrote world: 1,403 chunks, 3.5 MiB."])
     expect run_command("generate --out other --seed 6 --days 20 --players 2 --radius 20")
@@ -877,7 +880,7 @@ fn compare_with_slow_restore(present: Items, then: Items, a: Spot, b: Spot) {
     if restored.has(position.x) { expected[position] = bytes }
   }
 
-  with_village(() => {
+  with_empty_disk(() => {
     put("now", row_of(spots, present), "new")
     put("then", row_of(spots, then), "old")
     outcome = run_command("restore now then --area {a},0 {b},0 -o new")
@@ -947,7 +950,7 @@ test "a restore lists just the chunks that have fewer player changes in its copy
   now: Map<Plot, Building>,
   then: Map<Plot, Building>,
 ) with scenarios {
-  with_village(() => {
+  with_empty_disk(() => {
     put("now", built(now))
     put("then", built(then))
     command = "restore now then --area {each("-1,0 320,1", "65,0 66,1")}"
@@ -981,7 +984,7 @@ fn flip(name: Str, offset: Size) {
 fn found_damage(lines: [Str]) -> CommandResult { CommandResult { ..printed(lines), exit_code: 1 } }
 
 test "check passes a world that opens, even with duplicates or other files" with scenarios {
-  with_village(() => {
+  with_empty_disk(() => {
     put("twins", Map.of_pairs([(at(0, 0), holding([cart, cart]))]))
     write_file("twins/notes.txt", "")
     expect run_command("check twins")
@@ -1046,7 +1049,7 @@ fn survivors() -> World {
 // In `now`, the table of region 0,0 is damaged, and so are the chunks at 39,3 to 41,3. Monday's
 // chunk at 39,3 is damaged too.
 fn with_damage(scene: fn()) {
-  with_village(() => {
+  with_empty_disk(() => {
     var now = survivors()
     for x in 39..=41 { now[at(x, 3)] = Chunk {} }
     put("now", now)
@@ -1107,7 +1110,7 @@ test "without --out, repair only reports what each backup fills, and what's lost
 
 test "within a backup, the object that's first by file name survives, and lists go that way too"
     with scenarios {
-  with_village(() => {
+  with_empty_disk(() => {
     put("then", Map.of_pairs([(at(64, 0), holding([dog])), (at(320, 0), holding([dog, dog]))]))
     for name in ["2.0", "10.0"] { write_file("now/r.{name}.region", "") }
     expect run_command("repair now then").stdout
@@ -1159,6 +1162,7 @@ test "a repair keeps the sound chunks, and fills each gap from the first backup 
 
 test "a sound world is simply copied, and takes nothing from a backup" with scenarios {
   with_damage(() => {
+    put("w", village())
     expect run_command("repair w sunday -o new") == printed([
       "Damaged tables: none",
       "Damaged chunks: none",
@@ -1205,7 +1209,7 @@ test "one lost chunk needs --accept-loss, until a backup fills it" with scenario
 }
 
 test "one slot in doubt needs --accept-loss, until a backup fills it" with scenarios {
-  with_village(() => {
+  with_empty_disk(() => {
     full = Map.of_pairs(List.filled_by(1024, slot => (at(slot % 32, slot / 32), Chunk {})))
     put("now", full)
     put("then", full)
@@ -1219,6 +1223,7 @@ test "one slot in doubt needs --accept-loss, until a backup fills it" with scena
 test "a repair's --out can't be an input or inside one, even a backup that gives nothing"
     with scenarios {
   with_damage(() => {
+    put("w", village())
     name = each("w", "monday", "sunday")
     expect run_command("repair w monday sunday -o {name} --accept-loss")
       == refusal("{name} already exists. Choose a new folder for --out")
@@ -1228,7 +1233,7 @@ test "a repair's --out can't be an input or inside one, even a backup that gives
 }
 
 test "a generated world with an overwritten file is repaired from two backups" with scenarios {
-  with_village(() => {
+  with_empty_disk(() => {
     expect run_command("generate --out world --seed 5 --days 30 --players 2 --radius 20")
       == printed(["Wrote world: 1,139 chunks, 2.5 MiB."])
     expect run_command("generate --out early --seed 5 --days 4 --players 2 --radius 20")
@@ -1374,7 +1379,7 @@ test "check matches a plain model, and passes just the worlds that open" (now: S
   files = now.files("now")
   found = model.examine(files, "now")
   is_sound = found.tables.is_empty() and found.damaged.is_empty()
-  with_village(() => {
+  with_empty_disk(() => {
     for path, bytes in files { write_file(path, bytes) }
     expect run_command("check now")
       == if is_sound { printed(found.report()) } else { found_damage(found.report()) }
@@ -1388,7 +1393,7 @@ test "a repair's files and report match a plain model" (now: Sketch, first: Sket
   for path, bytes in first.files("first") { files[path] = bytes }
   for path, bytes in second.files("second") { files[path] = bytes }
   expected = model.repair(files, "now", ["first", "second"])
-  with_village(() => {
+  with_empty_disk(() => {
     for path, bytes in files { write_file(path, bytes) }
     var expected_files = region_files()
     consent = each("", "--accept-loss")
