@@ -1,4 +1,5 @@
 import crc
+import ./offsets { in_record }
 import ./record { Record }
 import ./samples { at, files_holding, files_of }
 import ./world { Chunk }
@@ -127,6 +128,6 @@ test "two sound chunks that share a sector are both kept, and damage their table
   expect survey(origin, file) == (row([0, 1]), bad_table())
 
   // Once one of them isn't sound, the table is.
-  file[17 * 512 + 30] ^= 1
+  file[in_record(0, :terrain)] ^= 1
   expect survey(origin, file) == (row([1]), bad_chunks([0]))
 }

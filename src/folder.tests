@@ -1,4 +1,5 @@
 import system { FakeDisk }
+import ./offsets { in_record }
 import ./samples { SmallChunk, at, files_of, small_world }
 import ./world { Chunk }
 
@@ -62,7 +63,7 @@ test "damage is refused, unless it's to padding" (offset: u16, byte: u8?) {
 
 test "a damaged chunk is refused, and not skipped" {
   put(one_chunk)
-  Fs.files["w/r.0.0.region"][17 * 512 + 16] ^= 1
+  Fs.files["w/r.0.0.region"][in_record(0, :player_changes)] ^= 1
   expect Folder.open("w") fails Error {
     problem: :bad_chunk(Position { x: 1, z: 2 }, :bad_checksum),
     ..,
@@ -96,8 +97,8 @@ test "a salvaged chunk that's changed or damaged afterward is noticed" {
   (salvaged, _) = Folder.salvage("w")
   match each(0..3) {
     0 => put(Map.of_pairs([(at(1, 2), Chunk { player_changes: 1 })]))
-    1 => Fs.files["w/r.0.0.region"][17 * 512 + 30] ^= 1
-    else => Fs.files["w/r.0.0.region"].truncate(9)
+    1 => Fs.files["w/r.0.0.region"][in_record(0, :terrain)] ^= 1
+    else => Fs.files["w/r.0.0.region"].truncate(9)  // in the table's first entry
   }
 
   expect salvaged.salvaged_records(Region { x: 0, z: 0 }) fails Error { problem: :changed, .. }

@@ -5,6 +5,7 @@ import tasks
 import server/scenarios {
   CommandResult, check_all_or_nothing, check_concurrent, read_file_bytes, run_command, write_file,
 }
+import ./offsets { in_last_entry_size, in_record, in_table_checksum }
 import ./samples {
   Near, SmallChunk, at, files_holding, files_of, holding, portal, saved_chunks, small_world,
 }
@@ -587,9 +588,7 @@ test "restore says what it won't do" with scenarios {
 
 test "damage stops a restore, even in a chunk that it would replace" with scenarios {
   with_backup(() => {
-    var bytes = read_file_bytes("now/r.0.0.region") else panic("the home is in this region")
-    bytes[17 * 512 + 12] ^= 1  // This is in the first record, which is the home's.
-    write_file("now/r.0.0.region", bytes)
+    flip("now/r.0.0.region", in_record(0, :visit_seconds))
     expect run_command("restore now then --area 0,0 0,0 -o new")
       == refusal("now/r.0.0.region: the chunk at 0,0 doesn't match its checksum")
     expect read_file_bytes("new/r.0.0.region") is none
@@ -972,9 +971,6 @@ test "a restore lists just the chunks that have fewer player changes in its copy
 
 // ## check
 
-const table_checksum = 4
-const first_record = 17 * 512
-
 fn flip(name: Str, offset: Size) {
   var bytes = read_file_bytes(name) else panic("the test has written this file")
   bytes[offset] ^= 1
@@ -996,10 +992,10 @@ test "check lists damage by file name and then by slot, and writes nothing" with
   with_village(() => {
     ruins = [at(64, 1), at(65, 0), at(320, 0), at(-64, 0)]
     put("w", Map.of(ruins, position => (position, Chunk {})))
-    for name in ["2.0", "10.0", "-2.0"] { flip("w/r.{name}.region", first_record + 12) }
-    flip("w/r.2.0.region", first_record + 512)
+    for name in ["2.0", "10.0", "-2.0"] { flip("w/r.{name}.region", in_record(0, :visit_seconds)) }
+    flip("w/r.2.0.region", in_record(1, :x))
     for name in ["3.9", "3.10", "-3.0"] { write_file("w/r.{name}.region", "") }
-    flip("w/r.0.0.region", table_checksum)
+    flip("w/r.0.0.region", in_table_checksum)
 
     before = region_files()
     expect run_command("check w") == found_damage([
@@ -1053,8 +1049,8 @@ fn with_damage(scene: fn()) {
     var now = survivors()
     for x in 39..=41 { now[at(x, 3)] = Chunk {} }
     put("now", now)
-    flip("now/r.0.0.region", table_checksum)
-    for index in 0..3 { flip("now/r.1.0.region", first_record + index * 512 + 12) }
+    flip("now/r.0.0.region", in_table_checksum)
+    for index in 0..3 { flip("now/r.1.0.region", in_record(index, :visit_seconds)) }
 
     monday = Map.of_pairs([
       (at(0, 0), Chunk {}),
@@ -1064,7 +1060,7 @@ fn with_damage(scene: fn()) {
       (at(70, 0), Chunk {}),
     ])
     put("monday", monday, "old")
-    flip("monday/r.1.0.region", first_record + 12)
+    flip("monday/r.1.0.region", in_record(0, :visit_seconds))
 
     sunday = Map.of_pairs([
       (at(1, 0), holding([dog, portal(4, 5, at(70, 0))])),
@@ -1202,7 +1198,7 @@ fn double_refusal() -> CommandResult {
 test "one lost chunk needs --accept-loss, until a backup fills it" with scenarios {
   with_village(() => {
     put("then", village())
-    flip("w/r.0.0.region", first_record + 30)
+    flip("w/r.0.0.region", in_record(0, :first_identity))
     expect run_command("repair w -o new") == loss_refusal() and not exists("new")
     expect run_command("repair w then -o new").exit_code == 0 and is_saved("new", village())
   })
@@ -1213,7 +1209,7 @@ test "one slot in doubt needs --accept-loss, until a backup fills it" with scena
     full = Map.of_pairs(List.filled_by(1024, slot => (at(slot % 32, slot / 32), Chunk {})))
     put("now", full)
     put("then", full)
-    flip("now/r.0.0.region", 8199)  // This is in the last slot's size.
+    flip("now/r.0.0.region", in_last_entry_size)
     expect run_command("repair now").stdout.contains("Lost chunks: none\nSlots still in doubt: 1\n")
     expect run_command("repair now -o new") == loss_refusal() and not exists("new")
     expect run_command("repair now then -o new").exit_code == 0 and is_saved("new", full)
@@ -1331,12 +1327,12 @@ test "what only a backup has goes by file and slot, and names the first where it
   with_village(() => {
     home = Chunk { player_changes: 1 }
     put("a", Map.of_pairs([(at(64, 1), home), (at(65, 0), home), (at(320, 0), Chunk {})]))
-    flip("a/r.2.0.region", first_record + 12)
+    flip("a/r.2.0.region", in_record(0, :visit_seconds))
     put("b", Map.of([at(64, 1), at(65, 0), at(320, 0), at(1, 1)], position => (position, home)))
     expect run_command("repair w a ./b/").stdout
       .contains("only a backup has: 3\n  320,0 in ./b/\n  65,0 in ./b/\n  64,1 in a\nObjects")
 
-    flip("w/r.0.0.region", first_record + 12)
+    flip("w/r.0.0.region", in_record(0, :visit_seconds))
     expect run_command("repair w a -o new") == double_refusal() and not exists("new")
   })
 }
