@@ -19,8 +19,8 @@ fn Zone.file_name(self) -> Text { "r.{@x}.0.region" }
 fn Zone.position_of(self, slot: Int) -> Position { at(@x * 32 + slot % 32, slot / 32) }
 
 pub type FewSlots = Int where 0 <= it <= 2
-pub type FewIds = u8 where it <= 5
-pub data Thing { zone: Zone, slot: FewSlots, is_portal: Bool, link: (FewIds, Zone, FewSlots)? }
+pub type ThingId = u8 where it <= 5
+pub data Thing { zone: Zone, slot: FewSlots, is_portal: Bool, link: (ThingId, Zone, FewSlots)? }
 
 pub type Harm =
   | flip_in_table(bit: u8)
@@ -33,7 +33,7 @@ pub type Harm =
   | plant_record(Zone, source: FewSlots, target: FewSlots)
 
 pub data Sketch {
-  things: Map<FewIds, Thing>,
+  things: Map<ThingId, Thing>,
   trimmed: List<(Zone, FewSlots)>,
   deleted: Zone?,
   bare_slot: FewSlots,         // no player has changed the chunks in this one
@@ -70,7 +70,7 @@ pub fn Sketch.files(self, name: Str) -> Files {
   files
 }
 
-fn object_of(id: FewIds, thing: Thing) -> Object {
+fn object_of(id: ThingId, thing: Thing) -> Object {
   link =
     thing.link.map(((target, zone, slot)) => Link { id: target, position: zone.position_of(slot) })
   Object { id, kind: if thing.is_portal { :portal } else { :pet }, link }
