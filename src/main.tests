@@ -12,6 +12,54 @@ import ./samples {
 import ./slow_repair as model { Sketch }
 import ./world { Chunk, Link, Object, World }
 
+// ## The disk
+
+fn with_empty_disk(scene: fn()) { scenarios.run(main, autostart: false, scene) }
+
+fn put(name: Str, world: World, terrain: Str = "rock") {
+  for (path, bytes) in files_of(name, world, terrain) { write_file(path, bytes) }
+}
+
+// Flips one bit of a file.
+fn flip(name: Str, offset: Size) {
+  var bytes = read_file_bytes(name) else panic("the test has written this file")
+  bytes[offset] ^= 1
+  write_file(name, bytes)
+}
+
+fn exists(name: Str) -> Bool {
+  scenarios.main_host().run_function(() => io.exists(system.any_path(name)))
+}
+
+fn is_saved(name: Str, world: World, terrain: Str = "rock") -> Bool {
+  files_of(name, world, terrain).all(((path, bytes)) => read_file_bytes(path) == bytes)
+}
+
+fn chunks_of(name: Str) -> World {
+  scenarios.main_host().run_function(() => Folder.open(system.any_path(name)).world)
+}
+
+// Every region file on the disk, by its path.
+fn region_files() -> Map<Text, List<u8>> {
+  scenarios.main_host().edit_disk(disk => disk.files.filter((name, _) => name.ends_with(".region")))
+}
+
+// ## What commands print
+
+fn printed(lines: [Str]) -> CommandResult { CommandResult { stdout: lines.join("\n") + "\n" } }
+
+fn found_damage(lines: [Str]) -> CommandResult { CommandResult { ..printed(lines), exit_code: 1 } }
+
+fn refusal(message: Str) -> CommandResult {
+  CommandResult { exit_code: 1, stderr: "worldtrim: {message}\n" }
+}
+
+const legend = "## changed by a player   ++ in the margin   oo visited   @@ linked   . dropped"
+
+// ## Sample worlds
+
+const cart = Object { id: 3, kind: :cart }
+
 // A home, its garden, a lookout, and the far end of its portal.
 fn worth_keeping() -> World {
   Map.of_pairs([
@@ -29,7 +77,8 @@ fn village() -> World {
   world
 }
 
-fn with_empty_disk(scene: fn()) { scenarios.run(main, autostart: false, scene) }
+const village_summary =
+  "Keeping 4 of 6 chunks: 1 changed by a player, 1 in the margin, 1 visited, 1 linked."
 
 // The village is in the folder `w`.
 fn with_village(scene: fn()) {
@@ -39,22 +88,17 @@ fn with_village(scene: fn()) {
   })
 }
 
-fn put(name: Str, world: World, terrain: Str = "rock") {
-  for (path, bytes) in files_of(name, world, terrain) { write_file(path, bytes) }
-}
-
-fn is_saved(name: Str, world: World, terrain: Str = "rock") -> Bool {
-  files_of(name, world, terrain).all(((path, bytes)) => read_file_bytes(path) == bytes)
-}
-
-fn exists(name: Str) -> Bool {
-  scenarios.main_host().run_function(() => io.exists(system.any_path(name)))
-}
-
-fn printed(lines: [Str]) -> CommandResult { CommandResult { stdout: lines.join("\n") + "\n" } }
-
-fn refusal(message: Str) -> CommandResult {
-  CommandResult { exit_code: 1, stderr: "worldtrim: {message}\n" }
+// `then` is a backup of `now`, and `other` is an unrelated world.
+fn with_two_ages(scene: fn()) {
+  with_empty_disk(() => {
+    expect run_command("generate --out now --seed 20 --days 30 --players 2 --radius 20")
+      == printed(["Wrote now: 1,255 chunks, 1.5 MiB."])
+    expect run_command("generate --out then --seed 20 --days 10 --players 2 --radius 20")
+      == printed(["Wrote then: 866 chunks, 1.1 MiB."])
+    expect run_command("generate --out other --seed 1 --days 30 --players 2 --radius 20")
+      == printed(["Wrote other: 1,201 chunks, 4.2 MiB."])
+    scene()
+  })
 }
 
 // ## generate
@@ -86,11 +130,6 @@ test "generate refuses impossible numbers" with scenarios {
 
 // ## map
 
-const legend = "## changed by a player   ++ in the margin   oo visited   @@ linked   . dropped"
-
-const summary =
-  "Keeping 4 of 6 chunks: 1 changed by a player, 1 in the margin, 1 visited, 1 linked."
-
 test "the map shows why each chunk is kept" with scenarios {
   with_village(() => {
     expect run_command("map w") == printed([
@@ -99,7 +138,7 @@ test "the map shows why each chunk is kept" with scenarios {
       " 0             ##        .   oo",
       " 1 @@            ++",
       legend,
-      summary,
+      village_summary,
     ])
   })
 }
@@ -110,7 +149,7 @@ test "a square of several chunks shows the one that matters most" with scenarios
       "Chunks -6,-1 to 7,1, 5 by 5 to a square. North is up.",
       "-1 @@##oo",
       legend,
-      summary,
+      village_summary,
     ])
   })
 }
@@ -122,7 +161,7 @@ test "a map of one area still follows links from outside it" with scenarios {
       "0",
       "1   @@",
       legend,
-      summary,
+      village_summary,
     ])
   })
 }
@@ -138,7 +177,7 @@ test "a map of the whole grid still fits" with scenarios {
 test "the picture shows the home, and its portal's link" with scenarios {
   with_village(() => {
     picture = run_command("map w --svg").stdout.replace("\"", "'")
-    expect picture.starts_with("<svg ") and picture.contains(summary)
+    expect picture.starts_with("<svg ") and picture.contains(village_summary)
     expect picture.contains("<rect x='6' y='1' width='1' height='1' fill='#ff4d4d'/>")
     expect picture.contains("<line x1='6' y1='1' x2='0' y2='2'")
   })
@@ -163,7 +202,7 @@ test "the picture rings the chunk that an object has moved to, and draws no line
 test "trim copies what's worth keeping, and leaves the world alone" with scenarios {
   with_village(() => {
     expect run_command("trim w --out small")
-      == printed([summary, "Wrote small: 19.0 KiB, from 28.5 KiB."])
+      == printed([village_summary, "Wrote small: 19.0 KiB, from 28.5 KiB."])
     expect is_saved("small", worth_keeping()) and read_file_bytes("small/r.0.-1.region") is none
     expect is_saved("w", village())
   })
@@ -190,7 +229,7 @@ test "the map agrees with a trim that has the same options" with scenarios {
   with_village(() => {
     option = each("--margin 0", "--margin 6", "--min-visit 299s", "--min-visit 1h")
     promised = run_command("map w {option}").stdout.lines().last()
-    expect promised != summary
+    expect promised != village_summary
     expect run_command("trim w -o small {option}").stdout.lines()[0] == promised
   })
 }
@@ -292,10 +331,6 @@ test "a home that's built during a trim is kept, or else the trim fails"
   })
 }
 
-fn region_files() -> Map<Text, List<u8>> {
-  scenarios.main_host().edit_disk(disk => disk.files.filter((name, _) => name.ends_with(".region")))
-}
-
 // ## --drop
 
 fn with_generated_world(scene: fn()) {
@@ -304,10 +339,6 @@ fn with_generated_world(scene: fn()) {
       == printed(["Wrote world: 1,370 chunks, 2.5 MiB."])
     scene()
   })
-}
-
-fn chunks_of(name: Str) -> World {
-  scenarios.main_host().run_function(() => Folder.open(system.any_path(name)).world)
 }
 
 test "a worn-out lake is dropped from the map and from the copy" with scenarios {
@@ -453,8 +484,6 @@ test "the help describes --drop" with scenarios {
 }
 
 // ## restore
-
-const cart = Object { id: 3, kind: :cart }
 
 // Since the backup, the cart has left home, and the portal there has been rebuilt to lead
 // elsewhere.
@@ -625,18 +654,6 @@ test "a restore fails if the world or the backup changes before the copy is fini
   })
 }
 
-fn with_two_ages(scene: fn()) {
-  with_empty_disk(() => {
-    expect run_command("generate --out now --seed 20 --days 30 --players 2 --radius 20")
-      == printed(["Wrote now: 1,255 chunks, 1.5 MiB."])
-    expect run_command("generate --out then --seed 20 --days 10 --players 2 --radius 20")
-      == printed(["Wrote then: 866 chunks, 1.1 MiB."])
-    expect run_command("generate --out other --seed 1 --days 30 --players 2 --radius 20")
-      == printed(["Wrote other: 1,201 chunks, 4.2 MiB."])
-    scene()
-  })
-}
-
 test "a restore says that it replaces a home with bare land" with scenarios {
   with_two_ages(() => {
     expect run_command("restore now other --area -1,-3 -1,-3 --out bare") == printed([
@@ -703,11 +720,6 @@ test "a trim keeps a home's pet that has moved since the backup" with scenarios 
   })
 }
 
-fn has_chunk(name: Str, position: Position) -> Bool {
-  map = run_command("map {name} --min-visit 0s --area {position} {position}")
-  map.stdout.lines()[1] != "{position.z}"
-}
-
 test "a trim keeps a portal that isn't where a kept one says" with scenarios {
   with_empty_disk(() => {
     expect run_command("generate --out world --seed 12 --days 30 --players 2 --radius 20")
@@ -757,7 +769,8 @@ test "a trim keeps a portal that isn't where a kept one says" with scenarios {
       legend,
       "Keeping 116 of 1,564 chunks: 26 changed by a player, 64 in the margin, 22 visited, 4 linked.",
     ])
-    expect has_chunk("small", at(-2, 12)) and not has_chunk("small", at(-2, 11))
+    kept = chunks_of("small")
+    expect kept.has(at(-2, 12)) and not kept.has(at(-2, 11))
   })
 }
 
@@ -805,7 +818,8 @@ test "a trim keeps a portal that links to a kept object, and the chunk that it n
       "Keeping 144 of 1,526 chunks: 26 changed by a player, 95 in the margin, 18 visited, 5 linked.",
       "Wrote small2: 379.0 KiB, from 3.9 MiB.",
     ])
-    expect has_chunk("small2", at(-4, -9)) and has_chunk("small2", at(2, -1))
+    kept = chunks_of("small2")
+    expect kept.has(at(-4, -9)) and kept.has(at(2, -1))
   })
 }
 
@@ -970,14 +984,6 @@ test "a restore lists just the chunks that have fewer player changes in its copy
 }
 
 // ## check
-
-fn flip(name: Str, offset: Size) {
-  var bytes = read_file_bytes(name) else panic("the test has written this file")
-  bytes[offset] ^= 1
-  write_file(name, bytes)
-}
-
-fn found_damage(lines: [Str]) -> CommandResult { CommandResult { ..printed(lines), exit_code: 1 } }
 
 test "check passes a world that opens, even with duplicates or other files" with scenarios {
   with_empty_disk(() => {
