@@ -101,6 +101,36 @@ fn with_two_ages(scene: fn()) {
   })
 }
 
+// ## An input that changes
+
+// Adds a home to the folder `input` at each of the command's file operations in turn. The command
+// has to copy the world `now` to `new`, as two region files, and end before `last_operation`.
+fn check_change_is_noticed(command: Str, input: Str, last_operation: Int) {
+  operation = each(1..=last_operation)
+  input_files = region_files().size
+  (outcome, copied) = sim.pause_at_file_operation(
+    operation,
+    1m,
+    () => run_command(command),
+    _ => {
+      so_far = region_files().size - input_files
+      put(input, Map.of_pairs([(at(500, 500), Chunk { player_changes: 1 })]))
+      so_far
+    },
+  )
+
+  if operation == last_operation { expect copied is none }  // So no operation was left out.
+
+  // With one of its two files written, it has read every folder and has yet to look again.
+  if copied == 1 or outcome.exit_code != 0 {
+    expect outcome
+      == refusal("{input}: it changed while it was being read. Stop the game and try again")
+    expect region_files().size == input_files + 1
+  } else if copied == 0 and input == "now" {
+    expect read_file_bytes("new/r.15.15.region") == read_file_bytes("now/r.15.15.region")
+  }
+}
+
 // ## generate
 
 test "a seed always gives the same world, which the other commands can read" with scenarios {
@@ -627,30 +657,8 @@ test "damage stops a restore, even in a chunk that it would replace" with scenar
 test "a restore fails if the world or the backup changes before the copy is finished"
     with scenarios {
   with_backup(() => {
-    name = each("now", "then")
-    operation = each(1..=160)
-    input_files = region_files().size
-    (outcome, copied) = sim.pause_at_file_operation(
-      operation,
-      1m,
-      () => run_command("restore now then --area -1,-1 1,1 -o new"),
-      _ => {
-        so_far = region_files().size - input_files
-        put(name, Map.of_pairs([(at(500, 500), Chunk { player_changes: 1 })]))
-        so_far
-      },
-    )
-
-    if operation == 160 { expect copied is none }  // So no operation was left out.
-
-    // With one of its two files written, it has read both folders and has yet to look again.
-    if copied == 1 or outcome.exit_code != 0 {
-      expect outcome
-        == refusal("{name}: it changed while it was being read. Stop the game and try again")
-      expect region_files().size == input_files + 1
-    } else if copied == 0 and name == "now" {
-      expect read_file_bytes("new/r.15.15.region") == read_file_bytes("now/r.15.15.region")
-    }
+    input = each("now", "then")
+    check_change_is_noticed("restore now then --area -1,-1 1,1 -o new", input, last_operation: 160)
   })
 }
 
@@ -1347,30 +1355,12 @@ test "a repair fails if the world or any backup changes before the copy is finis
     with scenarios {
   with_damage(() => {
     put("spare", Map.of_pairs([(at(99, 99), Chunk {})]))
-    name = each("now", "monday", "spare")  // Nothing is taken from the last.
-    operation = each(1..=240)
-    input_files = region_files().size
-    (outcome, copied) = sim.pause_at_file_operation(
-      operation,
-      1m,
-      () => run_command("repair now monday spare -o new --accept-loss"),
-      _ => {
-        so_far = region_files().size - input_files
-        put(name, Map.of_pairs([(at(500, 500), Chunk { player_changes: 1 })]))
-        so_far
-      },
+    input = each("now", "monday", "spare")  // Nothing is taken from the last.
+    check_change_is_noticed(
+      "repair now monday spare -o new --accept-loss",
+      input,
+      last_operation: 240,
     )
-
-    if operation == 240 { expect copied is none }  // So no operation was left out.
-
-    // With one of its two files written, it has read every folder and has yet to look again.
-    if copied == 1 or outcome.exit_code != 0 {
-      expect outcome
-        == refusal("{name}: it changed while it was being read. Stop the game and try again")
-      expect region_files().size == input_files + 1
-    } else if copied == 0 and name == "now" {
-      expect read_file_bytes("new/r.15.15.region") == read_file_bytes("now/r.15.15.region")
-    }
   })
 }
 
