@@ -9,7 +9,8 @@ import ./offsets { in_last_entry_size, in_record, in_table_checksum }
 import ./samples {
   Near, SmallChunk, at, files_holding, files_of, holding, portal, saved_chunks, small_world,
 }
-import ./slow_repair as model { Sketch }
+import ./slow_repair { Sketch }
+import ./slow_restore { Item, Items, Spot, TinyId, row_of }
 import ./world { Chunk, Link, Object, World }
 
 // ## The disk
@@ -833,69 +834,10 @@ test "a trim keeps a portal that links to a kept object, and the chunk that it n
 
 // ## restore, against a plain model
 
-// With so few spots and identities, links often find a partner, or only just miss one. The spots
-// are a row that crosses two regions, and are read from west to east.
-type Spot = Int where -2 <= it <= 1
-type TinyId = u8 where 1 <= it <= 4
-data Item { spot: Spot, is_portal: Bool, link: (TinyId, Spot)? }
-type Items = List<(TinyId, Item)>
-
-fn row_of(spots: [Spot], items: Items) -> World {
-  var world = Map.of(spots, spot => (at(spot, 0), Chunk {}))
-  for (id, item) in items {
-    link = item.link.map(((target, spot)) => Link { id: target, position: at(spot, 0) })
-    object = Object { id, kind: if item.is_portal { :portal } else { :pet }, link }
-    world.get_or_insert(at(item.spot, 0), Chunk {}).objects.push(object)
-  }
-
-  world
-}
-
-fn item_line(id: TinyId, item: Item) -> Text {
-  "  {if item.is_portal { "portal" } else { "pet" }} #{id} at {item.spot},0"
-}
-
-fn broken_line(items: Items, id: TinyId, item: Item) -> Text? {
-  (target, spot) = try item.link
-  found = items.filter(((other_id, other)) => other_id == target and other.spot == spot)
-  if found.any(((_, other)) => not item.is_portal or other.link == (id, item.spot)) { return none }
-  fault = if found.is_empty() { "that object isn't there" } else { "that doesn't lead back" }
-  "{item_line(id, item)} links to #{target} at {spot},0, but {fault}"
-}
-
-// Returns the items that are left, and the report's lines about items.
-fn slow_restore(now: Items, then: Items, restored: [Spot]) -> (Items, List<Text>) {
-  var left = now.filter(((_, item)) => not restored.has(item.spot)), lines = List<Text>()
-  for (id, item) in then.sorted_by(((_, each)) => each.spot) {
-    if not restored.has(item.spot) { continue }
-    if left.first_where(((other_id, _)) => other_id == id) is some((_, other)) {
-      lines.push("{item_line(id, item)} is already at {other.spot},0")
-    } else {
-      left.push((id, item))
-    }
-  }
-
-  for (id, item) in now {
-    if left.all(((other_id, _)) => other_id != id) { lines.push(item_line(id, item)) }
-  }
-
-  for (id, item) in left {
-    line = broken_line(left, id, item) else continue
-    was_broken = now.any(((other_id, other)) => {
-      (other_id, other.is_portal, other.link) == (id, item.is_portal, item.link)
-        and broken_line(now, other_id, other) is not none
-    })
-
-    lines.push(if was_broken { "{line} (already broken)" } else { line })
-  }
-
-  (left, lines)
-}
-
 fn compare_with_slow_restore(present: Items, then: Items, a: Spot, b: Spot) {
   spots: List<Spot> = [-2, -1, 0, 1]
   restored = spots.filter(spot => min(a, b) <= spot <= max(a, b))
-  (left, lines) = slow_restore(present, then, restored)
+  (left, lines) = slow_restore.restore(present, then, restored)
   var expected = saved_chunks(row_of(spots, left), "new")
   for position, bytes in saved_chunks(row_of(spots, left), "old") {
     if restored.has(position.x) { expected[position] = bytes }
@@ -1369,7 +1311,7 @@ test "a repair fails if the world or any backup changes before the copy is finis
 test "check matches a plain model, and passes just the worlds that open" (now: Sketch)
     with scenarios {
   files = now.files("now")
-  found = model.examine(files, "now")
+  found = slow_repair.examine(files, "now")
   is_sound = found.tables.is_empty() and found.damaged.is_empty()
   with_empty_disk(() => {
     for path, bytes in files { write_file(path, bytes) }
@@ -1384,7 +1326,7 @@ test "a repair's files and report match a plain model" (now: Sketch, first: Sket
   var files = now.files("now")
   for path, bytes in first.files("first") { files[path] = bytes }
   for path, bytes in second.files("second") { files[path] = bytes }
-  expected = model.repair(files, "now", ["first", "second"])
+  expected = slow_repair.repair(files, "now", ["first", "second"])
   with_empty_disk(() => {
     for path, bytes in files { write_file(path, bytes) }
     var expected_files = region_files()
