@@ -6,6 +6,7 @@ import server/scenarios {
   CommandResult, check_all_or_nothing, check_concurrent, read_file_bytes, run_command, write_file,
 }
 import ./offsets { in_last_entry_size, in_record, in_table_checksum }
+import ./report
 import ./samples {
   Near, SmallChunk, at, files_holding, files_of, holding, portal, saved_chunks, small_world,
 }
@@ -15,54 +16,56 @@ import ./world { Chunk, Link, Object, World }
 
 // ## The disk
 
-fn with_empty_disk(scene: fn()) { scenarios.run(main, autostart: false, scene) }
+pub fn with_empty_disk(scene: fn()) { scenarios.run(main, autostart: false, scene) }
 
-fn put(name: Str, world: World, terrain: Str = "rock") {
+pub fn put(name: Str, world: World, terrain: Str = "rock") {
   for (path, bytes) in files_of(name, world, terrain) { write_file(path, bytes) }
 }
 
 // Flips one bit of a file.
-fn flip(name: Str, offset: Size) {
+pub fn flip(name: Str, offset: Size) {
   var bytes = read_file_bytes(name) else panic("the test has written this file")
   bytes[offset] ^= 1
   write_file(name, bytes)
 }
 
-fn exists(name: Str) -> Bool {
+pub fn exists(name: Str) -> Bool {
   scenarios.main_host().run_function(() => io.exists(system.any_path(name)))
 }
 
-fn is_saved(name: Str, world: World, terrain: Str = "rock") -> Bool {
+pub fn is_saved(name: Str, world: World, terrain: Str = "rock") -> Bool {
   files_of(name, world, terrain).all(((path, bytes)) => read_file_bytes(path) == bytes)
 }
 
-fn chunks_of(name: Str) -> World {
+pub fn chunks_of(name: Str) -> World {
   scenarios.main_host().run_function(() => Folder.open(system.any_path(name)).world)
 }
 
 // Every region file on the disk, by its path.
-fn region_files() -> Map<Text, List<u8>> {
+pub fn region_files() -> Map<Text, List<u8>> {
   scenarios.main_host().edit_disk(disk => disk.files.filter((name, _) => name.ends_with(".region")))
 }
 
 // ## What commands print
 
-fn printed(lines: [Str]) -> CommandResult { CommandResult { stdout: lines.join("\n") + "\n" } }
+pub fn printed(lines: [Str]) -> CommandResult { CommandResult { stdout: lines.join("\n") + "\n" } }
 
-fn found_damage(lines: [Str]) -> CommandResult { CommandResult { ..printed(lines), exit_code: 1 } }
+pub fn found_damage(lines: [Str]) -> CommandResult {
+  CommandResult { ..printed(lines), exit_code: 1 }
+}
 
-fn refusal(message: Str) -> CommandResult {
+pub fn refusal(message: Str) -> CommandResult {
   CommandResult { exit_code: 1, stderr: "worldtrim: {message}\n" }
 }
 
-const legend = "## changed by a player   ++ in the margin   oo visited   @@ linked   . dropped"
+pub const legend = "## changed by a player   ++ in the margin   oo visited   @@ linked   . dropped"
 
 // ## Sample worlds
 
-const cart = Object { id: 3, kind: :cart }
+pub const cart = Object { id: 3, kind: :cart }
 
 // A home, its garden, a lookout, and the far end of its portal.
-fn worth_keeping() -> World {
+pub fn worth_keeping() -> World {
   Map.of_pairs([
     (at(0, 0), Chunk { player_changes: 9, objects: [portal(1, 2, at(-6, 1))] }),
     (at(1, 1), Chunk {}),
@@ -71,18 +74,18 @@ fn worth_keeping() -> World {
   ])
 }
 
-fn village() -> World {
+pub fn village() -> World {
   var world = worth_keeping()
   world[at(5, 0)] = Chunk { visit_seconds: 299 }
   world[at(6, -1)] = Chunk {}
   world
 }
 
-const village_summary =
+pub const village_summary =
   "Keeping 4 of 6 chunks: 1 changed by a player, 1 in the margin, 1 visited, 1 linked."
 
 // The village is in the folder `w`.
-fn with_village(scene: fn()) {
+pub fn with_village(scene: fn()) {
   with_empty_disk(() => {
     put("w", village())
     scene()
@@ -90,7 +93,7 @@ fn with_village(scene: fn()) {
 }
 
 // `then` is a backup of `now`, and `other` is an unrelated world.
-fn with_two_ages(scene: fn()) {
+pub fn with_two_ages(scene: fn()) {
   with_empty_disk(() => {
     expect run_command("generate --out now --seed 20 --days 30 --players 2 --radius 20")
       == printed(["Wrote now: 1,255 chunks, 1.5 MiB."])
@@ -106,7 +109,7 @@ fn with_two_ages(scene: fn()) {
 
 // Adds a home to the folder `input` at each of the command's file operations in turn. The command
 // has to copy the world `now` to `new`, as two region files, and end before `last_operation`.
-fn check_change_is_noticed(command: Str, input: Str, last_operation: Int) {
+pub fn check_change_is_noticed(command: Str, input: Str, last_operation: Int) {
   operation = each(1..=last_operation)
   input_files = region_files().size
   (outcome, copied) = sim.pause_at_file_operation(
@@ -130,102 +133,6 @@ fn check_change_is_noticed(command: Str, input: Str, last_operation: Int) {
   } else if copied == 0 and input == "now" {
     expect read_file_bytes("new/r.15.15.region") == read_file_bytes("now/r.15.15.region")
   }
-}
-
-// ## generate
-
-test "a seed always gives the same world, which the other commands can read" with scenarios {
-  with_empty_disk(() => {
-    for arguments in ["-o a", "-o b", "-o c --seed 2"] {
-      expect run_command("generate --radius 3 --days 2 {arguments}").exit_code == 0
-    }
-
-    expect read_file_bytes("a/r.0.0.region") == read_file_bytes("b/r.0.0.region")
-    expect read_file_bytes("a/r.0.0.region") != read_file_bytes("c/r.0.0.region")
-    expect run_command("trim a -o small").exit_code == 0
-  })
-}
-
-test "generate refuses impossible numbers" with scenarios {
-  with_empty_disk(() => {
-    option = each(
-      "--players 0",
-      "--players 92337203685477580",
-      "--days -1",
-      "--radius -1",
-      "--radius 2147483648",
-    )
-    expect run_command("generate -o a {option}").exit_code == 2
-  })
-}
-
-// ## map
-
-test "the map shows why each chunk is kept" with scenarios {
-  with_village(() => {
-    expect run_command("map w") == printed([
-      "Chunks -6,-1 to 7,1, 1 by 1 to a square. North is up.",
-      "-1                         .",
-      " 0             ##        .   oo",
-      " 1 @@            ++",
-      legend,
-      village_summary,
-    ])
-  })
-}
-
-test "a square of several chunks shows the one that matters most" with scenarios {
-  with_village(() => {
-    expect run_command("map w --size 3") == printed([
-      "Chunks -6,-1 to 7,1, 5 by 5 to a square. North is up.",
-      "-1 @@##oo",
-      legend,
-      village_summary,
-    ])
-  })
-}
-
-test "a map of one area still follows links from outside it" with scenarios {
-  with_village(() => {
-    expect run_command("map w --area -5,1 -7,0") == printed([
-      "Chunks -7,0 to -5,1, 1 by 1 to a square. North is up.",
-      "0",
-      "1   @@",
-      legend,
-      village_summary,
-    ])
-  })
-}
-
-test "a map of the whole grid still fits" with scenarios {
-  with_village(() => {
-    expect run_command("map w --area -2147483648,-2147483648 2147483647,2147483647").stdout
-        .lines().size
-      == 39
-  })
-}
-
-test "the picture shows the home, and its portal's link" with scenarios {
-  with_village(() => {
-    picture = run_command("map w --svg").stdout.replace("\"", "'")
-    expect picture.starts_with("<svg ") and picture.contains(village_summary)
-    expect picture.contains("<rect x='6' y='1' width='1' height='1' fill='#ff4d4d'/>")
-    expect picture.contains("<line x1='6' y1='1' x2='0' y2='2'")
-  })
-}
-
-test "the picture rings the chunk that an object has moved to, and draws no line to it"
-    with scenarios {
-  with_empty_disk(() => {
-    put("moved", Map.of_pairs([
-      (at(0, 0), Chunk { player_changes: 1, objects: [portal(1, 2, at(7, 0))] }),
-      (at(7, 0), Chunk {}),
-      (at(9, 0), holding([Object { id: 2, kind: :portal }])),
-    ]))
-    picture = run_command("map moved --svg").stdout.replace("\"", "'")
-    expect picture.contains("<circle cx='9' cy='0'")
-    expect picture.count("<line ") == 1 and picture.contains("<line x1='0' y1='0' x2='7' y2='0'")
-  })
 }
 
 // ## trim
@@ -440,14 +347,6 @@ test "dropping the whole grid spares a home, its margin and its portal's far end
   })
 }
 
-test "the picture dims a dropped chunk, and gets no new line of text" with scenarios {
-  with_village(() => {
-    picture = run_command("map w --svg --drop 7,0 7,0").stdout
-    expect picture.contains("Keeping 3 of 6 chunks") and not picture.contains("Dropping")
-    expect picture == run_command("map w --svg --min-visit 1h").stdout
-  })
-}
-
 test "a map shows just what a trim keeps, and both count what it drops" (
   chunks: List<SmallChunk>,
   a: (Near, Near),
@@ -489,12 +388,6 @@ test "a missing or malformed corner is a wrong command line" with scenarios {
     outcome = run_command("{each("trim w --out never", "map w")} --drop {corners}")
     expect outcome.exit_code == 2 and outcome.stdout == "" and outcome.stderr.contains("--drop")
     expect not exists("never")
-  })
-}
-
-test "the last --drop counts" with scenarios {
-  with_village(() => {
-    expect run_command("map w --drop 7,0 7,0 --drop 5,0 5,0") == run_command("map w --drop 5,0 5,0")
   })
 }
 
