@@ -1,17 +1,7 @@
 // Decides what a world holds once a rectangle has been restored from a backup.
 import ./geometry { Position, Rectangle }
-import ./unique_world { Duplicate, UniqueWorld, has_unique_ids }
+import ./unique_world { AlreadyDuplicated, UniqueWorld, has_unique_ids }
 import ./world { Chunk, World }
-
-// Two objects share an identity, and the restore would replace neither.
-pub data AlreadyDuplicated { duplicate: Duplicate }
-
-pub AlreadyDuplicated is Shown {
-  fn text(self) -> Text {
-    "#{@duplicate.object.id} is already at both {@duplicate.kept_at} and {@duplicate.position}, "
-      + "and this restore would replace neither"
-  }
-}
 
 // A chunk that the backup lacks stays as it is, since the backup may have been trimmed.
 pub fn is_restored(position: Position, backup: World, area: Rectangle) -> Bool {
@@ -40,8 +30,11 @@ pub fn merge(present: World, backup: World, area: Rectangle) -> UniqueWorld
   // A sound world can be restored from any backup.
   claim if has_unique_ids(present) { succeeds }
 
-  // The chunks that stay go in first, so that their objects are the ones that survive.
-  var merged = staying_chunks(present, backup, area)
+  var merged = UniqueWorld.keeping(
+    present,
+    position => not is_restored(position, backup, area),
+    why_both_stay: "this restore would replace neither",
+  )
   for position, chunk in backup {
     invariant every other: Position {
       (is_restored(other, backup, area) and not _rest.has(other))
@@ -76,32 +69,4 @@ spec fn staying_chunk(
   area: Rectangle,
 ) -> Chunk? {
   if is_restored(position, backup, area) { none } else { present.get(position) }
-}
-
-fn staying_chunks(present: World, backup: World, area: Rectangle) -> UniqueWorld {
-  claim if succeeds {
-    every position: Position {
-      result.world.get(position) == staying_chunk(position, present, backup, area)
-    }
-  }
-
-  claim if has_unique_ids(present) { succeeds }
-
-  var staying = UniqueWorld()
-  for position, chunk in present {
-    invariant staying.duplicates.is_empty()
-    invariant every other: Position {
-      staying.world.get(other)
-        == if _rest.has(other) { none } else { staying_chunk(other, present, backup, area) }
-    }
-
-    if is_restored(position, backup, area) { continue }
-
-    // Only other chunks of the same world have been added, so a sound world has no clash here.
-    prove if has_unique_ids(present) { unique_world.are_new(chunk.objects, staying.world) }
-    staying.add(position, chunk)
-    if staying.duplicates.first() is some(duplicate) { fail AlreadyDuplicated { duplicate } }
-  }
-
-  staying
 }

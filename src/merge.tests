@@ -1,4 +1,5 @@
 import ./samples { SmallChunk, at, holding, small_world }
+import ./unique_world { Duplicate }
 import ./world { Id, Object }
 
 const area = Rectangle(at(0, 0), at(3, 3))

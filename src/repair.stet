@@ -6,7 +6,7 @@ import ./output
 import ./region { Region, slot_count, slot_of }
 import ./restore
 import ./sectors { Records }
-import ./unique_world { Duplicate, UniqueWorld, has_unique_ids }
+import ./unique_world { AlreadyDuplicated, UniqueWorld, has_unique_ids }
 import ./world { World }
 
 pub type Repair {
@@ -32,36 +32,15 @@ pub type Repair {
     not @merged.world.has(position) and not @damage.covers(position)
   }
 
-// Two objects in sound chunks share an identity, and a repair may change neither.
-pub data AlreadyDuplicated { duplicate: Duplicate }
-
-pub AlreadyDuplicated is Shown {
-  fn text(self) -> Text {
-    "#{@duplicate.object.id} is already at both {@duplicate.kept_at} and {@duplicate.position}, "
-      + "and a repair changes no sound chunk"
-  }
-}
-
-// Starts with the world's sound chunks, so that their objects are the ones that survive.
+// Starts with the world's sound chunks.
 pub fn Repair.new(take present: Folder, take damage: Damage) -> Repair fails AlreadyDuplicated {
   claim if has_unique_ids((old present).world) { succeeds }
   claim if succeeds {
     identical((result.present, result.damage), (old present, old damage))
   }
 
-  var merged = UniqueWorld()
-  for position, chunk in present.world {
-    invariant merged.duplicates.is_empty()
-    invariant every other: Position {
-      merged.world.get(other) == if _rest.has(other) { none } else { present.world.get(other) }
-    }
-
-    // Only other chunks of the same world have been added.
-    prove if has_unique_ids(present.world) { unique_world.are_new(chunk.objects, merged.world) }
-    merged.add(position, chunk)
-    if merged.duplicates.first() is some(duplicate) { fail AlreadyDuplicated { duplicate } }
-  }
-
+  merged =
+    UniqueWorld.keeping(present.world, _ => true, why_both_stay: "a repair changes no sound chunk")
   Repair { present, damage, backups: [], merged, only_in_backups: Map() }
 }
 

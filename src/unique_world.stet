@@ -5,6 +5,16 @@ import ./world { Chunk, Id, Object, World }
 // An object that was left out of one chunk, because its identity is in use in another or the same.
 pub data Duplicate { object: Object, position: Position, kept_at: Position }
 
+// Two objects share an identity, and both are in chunks that have to stay as they are.
+pub data AlreadyDuplicated { duplicate: Duplicate, why_both_stay: Text }
+
+pub AlreadyDuplicated is Shown {
+  fn text(self) -> Text {
+    "#{@duplicate.object.id} is already at both {@duplicate.kept_at} and {@duplicate.position}, "
+      + "and {@why_both_stay}"
+  }
+}
+
 data Place { position: Position, index: Int }
 
 pub type UniqueWorld {
@@ -62,6 +72,42 @@ pub spec fn are_new(objects: [Object], world: World) -> Bool {
 
 pub fn UniqueWorld.new() -> UniqueWorld {
   UniqueWorld { world: World(), duplicates: [], places: Map() }
+}
+
+// Starts a restore or a repair with the chunks that stay as they are. They go in before any
+// backup's, so that their objects are the ones that survive.
+pub fn UniqueWorld.keeping(
+  present: World,
+  stays: fn(Position) -> Bool,
+  why_both_stay: Str,
+) -> UniqueWorld fails AlreadyDuplicated {
+  claim if succeeds {
+    every position: Position {
+      result.world.get(position) == if stays(position) { present.get(position) } else { none }
+    }
+  }
+
+  claim if has_unique_ids(present) { succeeds }
+
+  var kept = UniqueWorld()
+  for position, chunk in present {
+    invariant kept.duplicates.is_empty()
+    invariant every other: Position {
+      kept.world.get(other)
+        == if stays(other) and not _rest.has(other) { present.get(other) } else { none }
+    }
+
+    if not stays(position) { continue }
+
+    // Only other chunks of the same world have been added, so a sound world has no clash here.
+    prove if has_unique_ids(present) { are_new(chunk.objects, kept.world) }
+    kept.add(position, chunk)
+    if kept.duplicates.first() is some(duplicate) {
+      fail AlreadyDuplicated { duplicate, why_both_stay }
+    }
+  }
+
+  kept
 }
 
 // Adds a chunk, without any object whose identity is already in use.
