@@ -1,4 +1,5 @@
-// Finds what a restore leaves broken, and what it removes.
+// Finds the links that are broken after a restore or a repair, and the objects and player changes
+// that a restore removes.
 import ./geometry { Position }
 import ./unique_world { has_object_at }
 import ./world { Id, Link, Object, World }

@@ -1,10 +1,10 @@
 // Fills a world's damaged chunks, and its slots in doubt, from backups.
+import ./backup_record
 import ./damage { Damage }
 import ./folder { Folder }
 import ./geometry { Position }
 import ./output
 import ./region { Region, slot_count, slot_of }
-import ./restore
 import ./sectors { Records }
 import ./unique_world { AlreadyDuplicated, UniqueWorld, has_unique_ids }
 import ./world { World }
@@ -170,7 +170,7 @@ fn Repair.records(self, region: Region) -> Records {
   for backup in @backups {
     for slot, saved in backup.salvaged_records(region) {
       if saved.is_empty() { continue }
-      records[slot] = restore.restored_record(saved, @merged.world[region.position_of(slot)])
+      records[slot] = backup_record.with_chunk(saved, @merged.world[region.position_of(slot)])
     }
   }
 

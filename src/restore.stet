@@ -1,12 +1,12 @@
 // Writes a copy of a world in which a rectangle comes from a backup.
+import ./backup_record
 import ./folder { Folder, are_records_of }
 import ./geometry { Rectangle }
 import ./merge
 import ./output
-import ./record { Record }
 import ./region { Region, slot_count }
 import ./sectors { Records }
-import ./world { Chunk, World }
+import ./world { World }
 
 // Saves `merged`, which is what `merge.merge` made of these worlds, and returns its size in bytes.
 pub fn save(present: Folder, backup: Folder, area: Rectangle, merged: World, out: Path) -> Int {
@@ -27,7 +27,7 @@ pub fn save(present: Folder, backup: Folder, area: Rectangle, merged: World, out
         any Folder.records(source, which) returned saved {
           source.path == backup.path
             and which == region
-            and is_restored_from(records[slot], saved[slot])
+            and backup_record.is_made_from(records[slot], saved[slot])
         }
       }
     }
@@ -60,7 +60,7 @@ fn merged_records(
   for slot in 0..slot_count {
     invariant every done in 0..slot {
       if merge.is_restored(region.position_of(done), backup.world, area) {
-        is_restored_from(records[done], backup_records[done])
+        backup_record.is_made_from(records[done], backup_records[done])
           and folder.is_record_of(
             merged.get(region.position_of(done)),
             region.position_of(done),
@@ -71,25 +71,9 @@ fn merged_records(
 
     position = region.position_of(slot)
     if merge.is_restored(position, backup.world, area) {
-      records[slot] = restored_record(backup_records[slot], merged[position])
+      records[slot] = backup_record.with_chunk(backup_records[slot], merged[position])
     }
   }
 
   records
-}
-
-pub fn restored_record(saved: [u8], chunk: Chunk) -> List<u8> {
-  claim is_restored_from(result, saved)
-  claim folder.is_record_of(chunk, record.decode(saved).position, result)
-
-  original = record.decode(saved) catch _ { panic("a folder checks its records") }
-  record.encode(Record { ..original, chunk })
-}
-
-// The terrain is the same, and so is every other byte unless an object was left out.
-spec fn is_restored_from(bytes: [u8], saved: [u8]) -> Bool {
-  record.decode(bytes) returns restored
-    and record.decode(saved) returns original
-    and restored.terrain == original.terrain
-    and if restored.chunk == original.chunk { bytes == saved }
 }
