@@ -9,7 +9,6 @@ import ./geometry { Position, Rectangle }
 import ./history
 import ./keep { Plan, Policy }
 import ./landscape { Landscape }
-import ./links
 import ./margin
 import ./merge
 import ./output
@@ -115,8 +114,6 @@ RepairOptions is cli.Cli { out as "-o --out FOLDER" }
 
 type Refusal =
   | nothing_to_draw
-  | nothing_to_keep
-  | nothing_left_by_drop
   | nothing_to_restore(Rectangle)
   | nothing_to_repair
   | loss_not_accepted
@@ -127,8 +124,6 @@ Refusal is Shown {
   fn text(self) -> Text {
     match self {
       :nothing_to_draw => "the world has no chunks"
-      :nothing_to_keep => "nothing would be kept. Try a lower --min-visit"
-      :nothing_left_by_drop => "nothing would be kept. Try a lower --min-visit or a smaller --drop"
       :nothing_to_restore(area) => "the backup has no chunks in {area}"
       :nothing_to_repair => "the repaired world would have no chunks"
       :loss_not_accepted =>
@@ -208,22 +203,22 @@ spec fn is_planned(path: Path, policy: Policy, world: World, plan: Plan) -> Bool
 }
 
 fn run_trim(path: Path, options: TrimOptions) {
+  // A trim's rules hold of the world and the options that the user named.
+  spec asked = policy_of(options.margin, options.min_visit, options.drop)
   claim before output.save(_, kept, _, _) {
     last Folder.open(path) returned source
-      and loses_nothing_wanted(source.world, kept, options)
+      and trim.loses_nothing_wanted(source.world, kept, asked)
       and keep.parts_no_objects(source.world, kept)
   }
 
   claim before output.save(_, kept, _, _) {
-    last Folder.open(path) returned source and drops_all_it_may(source.world, kept, options)
+    last Folder.open(path) returned source and trim.drops_all_it_may(source.world, kept, asked)
   }
 
   // The copy has just the chunks of the plan that a map draws.
   claim before output.save(_, kept, _, _) {
     last Folder.open(path) returned source and every position: Position {
-      kept.has(position)
-        == keep.plan(source.world, policy_of(options.margin, options.min_visit, options.drop))
-          .has(position)
+      kept.has(position) == keep.plan(source.world, asked).has(position)
     }
   }
 
@@ -231,11 +226,7 @@ fn run_trim(path: Path, options: TrimOptions) {
 
   source = open_to_copy(path)
   policy = policy_of(options.margin, options.min_visit, options.drop)
-  plan = keep.plan(source.world, policy)
-  if plan.is_empty() {
-    fail if policy.drop is none { Refusal.nothing_to_keep } else { Refusal.nothing_left_by_drop }
-  }
-
+  plan = trim.plan_or_refuse(source.world, policy)
   prove every position, _ in plan { source.world.has(position) }
   size = trim.save(source, plan, options.out.path())
   Console.print(report.trim_summary(source.world, plan, policy.drop))
@@ -245,32 +236,13 @@ fn run_trim(path: Path, options: TrimOptions) {
 }
 
 fn policy_of(width: margin.Width, min_visit: Duration, drop: (Position, Position)?) -> Policy {
+  // The claims about a trim call this too, so they wouldn't notice a slip here.
+  claim result.margin == width and result.min_visit == min_visit
+  claim every position: Position {
+    trim.is_in_drop(position, result) == (drop is some((a, b)) and Rectangle(a, b).has(position))
+  }
+
   Policy { margin: width, min_visit, drop: drop.map(((a, b)) => Rectangle(a, b)) }
-}
-
-// The rules of a trim, in terms of what was read, what's saved and what the user asked for.
-spec fn loses_nothing_wanted(world: World, kept: World, options: TrimOptions) -> Bool {
-  every position, chunk in world {
-    is_wanted = margin.is_near_change(world, position, options.margin)
-      or (Duration.from_seconds(chunk.visit_seconds) >= options.min_visit
-        and not is_in_drop(position, options))
-      or any other, _ in kept { links.are_linked(world, other, position) }
-    if chunk.player_changes > 0 or is_wanted { kept.get(position) == chunk }
-  }
-}
-
-// In the rectangle to drop, only a change, a margin or a link can keep a chunk.
-spec fn drops_all_it_may(world: World, kept: World, options: TrimOptions) -> Bool {
-  every position, chunk in kept {
-    is_protected = chunk.player_changes > 0
-      or margin.is_near_change(world, position, options.margin)
-      or any other, _ in kept { links.are_linked(world, other, position) }
-    if is_in_drop(position, options) { is_protected }
-  }
-}
-
-spec fn is_in_drop(position: Position, options: TrimOptions) -> Bool {
-  options.drop is some((a, b)) and Rectangle(a, b).has(position)
 }
 
 fn run_restore(world_path: Path, backup_path: Path, options: RestoreOptions) {

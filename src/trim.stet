@@ -1,9 +1,59 @@
-// Writes a copy of a world that has only the kept chunks.
+// Writes a copy of a world that has only the kept chunks, and states the rules for that copy.
 import ./folder { Folder }
-import ./keep { Plan }
+import ./geometry { Position }
+import ./keep { Plan, Policy }
+import ./links
+import ./margin
 import ./output
 import ./region { Region, Slot, slot_count }
 import ./sectors { Records }
+import ./world { World }
+
+// The copy has each chunk that's changed, in a margin, visited or linked to one that it has.
+pub spec fn loses_nothing_wanted(world: World, kept: World, asked: Policy) -> Bool {
+  every position, chunk in world {
+    is_wanted = margin.is_near_change(world, position, asked.margin)
+      or (Duration.from_seconds(chunk.visit_seconds) >= asked.min_visit
+        and not is_in_drop(position, asked))
+      or any other, _ in kept { links.are_linked(world, other, position) }
+    if chunk.player_changes > 0 or is_wanted { kept.get(position) == chunk }
+  }
+}
+
+// In the rectangle to drop, only a change, a margin or a link can keep a chunk.
+pub spec fn drops_all_it_may(world: World, kept: World, asked: Policy) -> Bool {
+  every position, chunk in kept {
+    is_protected = chunk.player_changes > 0
+      or margin.is_near_change(world, position, asked.margin)
+      or any other, _ in kept { links.are_linked(world, other, position) }
+    if is_in_drop(position, asked) { is_protected }
+  }
+}
+
+pub spec fn is_in_drop(position: Position, asked: Policy) -> Bool {
+  asked.drop is some(area) and area.has(position)
+}
+
+pub type Refusal = nothing_to_keep | nothing_left_by_drop
+
+pub Refusal is Shown {
+  fn text(self) -> Text {
+    match self {
+      :nothing_to_keep => "nothing would be kept. Try a lower --min-visit"
+      :nothing_left_by_drop => "nothing would be kept. Try a lower --min-visit or a smaller --drop"
+    }
+  }
+}
+
+// A map may show that nothing is kept, but a copy with no chunks wouldn't be a world.
+pub fn plan_or_refuse(world: World, policy: Policy) -> Plan fails Refusal {
+  plan = keep.plan(world, policy)
+  if plan.is_empty() {
+    fail if policy.drop is none { :nothing_to_keep } else { :nothing_left_by_drop }
+  }
+
+  plan
+}
 
 // Returns the size of the copy, in bytes.
 pub fn save(source: Folder, plan: Plan, out: Path) -> Int {
