@@ -112,13 +112,7 @@ data RepairOptions {
 
 RepairOptions is cli.Cli { out as "-o --out FOLDER" }
 
-type Refusal =
-  | nothing_to_draw
-  | nothing_to_restore(Rectangle)
-  | nothing_to_repair
-  | loss_not_accepted
-  | absence_not_accepted
-  | loss_and_absence_not_accepted
+type Refusal = nothing_to_draw | nothing_to_restore(Rectangle) | nothing_to_repair
 
 Refusal is Shown {
   fn text(self) -> Text {
@@ -126,15 +120,6 @@ Refusal is Shown {
       :nothing_to_draw => "the world has no chunks"
       :nothing_to_restore(area) => "the backup has no chunks in {area}"
       :nothing_to_repair => "the repaired world would have no chunks"
-      :loss_not_accepted =>
-        "what's lost or still in doubt might be a home. Leave out --out to see the report, "
-          + "then name more backups or add --accept-loss"
-      :absence_not_accepted =>
-        "the copy would lack changed chunks that only a backup has. Leave out --out to see the "
-          + "report, then restore them or add --accept-loss"
-      :loss_and_absence_not_accepted =>
-        "the copy would lack changed chunks that only a backup has, and what's lost or still in "
-          + "doubt might be a home. Leave out --out to see the report, or add --accept-loss"
     }
   }
 }
@@ -324,7 +309,7 @@ fn run_repair(path: Path, backups: [cli.File], options: RepairOptions) {
   claim before output.save(_, _, sources, _) { has_every_salvaged(sources) }
 
   // The bytes that are kept come from the world that the user named.
-  claim before Repair.save(repaired, _) {
+  claim before Repair.save(repaired, _, _) {
     any Folder.salvage(from) returned found {
       from == path and identical(repaired.present, found.0)
     }
@@ -351,8 +336,7 @@ fn run_repair(path: Path, backups: [cli.File], options: RepairOptions) {
   if repaired.merged.world.is_empty() { fail Refusal.nothing_to_repair }
 
   outcome: Text = if options.out is some(out) {
-    if not options.accept_loss { refuse_any_loss(repaired) }
-    size = repaired.save(out.path())
+    size = repaired.save(out.path(), options.accept_loss)
     "Wrote {out.text()}: {report.bytes(size)}."
   } else {
     "Nothing was written. Add --out FOLDER to write the repaired world."
@@ -360,15 +344,6 @@ fn run_repair(path: Path, backups: [cli.File], options: RepairOptions) {
 
   Console.print(report.repair_summary(repaired, backups.map(backup => backup.text())))
   Console.print(outcome)
-}
-
-fn refuse_any_loss(repaired: Repair) fails Refusal {
-  match (repaired.is_complete(), repaired.only_in_backups.is_empty()) {
-    (true, true) => {}
-    (false, true) => fail :loss_not_accepted
-    (true, false) => fail :absence_not_accepted
-    (false, false) => fail :loss_and_absence_not_accepted
-  }
 }
 
 fn open_to_copy(path: Path) -> Folder {

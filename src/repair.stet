@@ -126,7 +126,7 @@ fn empty_slots(world: World, region: Region) -> Int {
 }
 
 // Whether nothing is lost or still in doubt.
-pub fn Repair.is_complete(self) -> Bool {
+fn Repair.fills_all_damage(self) -> Bool {
   claim every position: Position {
     if result and @damage.covers(position) { @merged.world.has(position) }
   }
@@ -139,8 +139,36 @@ pub fn Repair.is_complete(self) -> Bool {
   @lost_chunks().is_empty() and @slots_in_doubt() == 0
 }
 
-// Returns the size of the copy, in bytes.
-pub fn Repair.save(self, out: Path) -> Int {
+// Why a copy needs the user's consent.
+pub type Loss = unfilled_damage | only_in_backups | both
+
+pub Loss is Shown {
+  fn text(self) -> Text {
+    match self {
+      :unfilled_damage =>
+        "what's lost or still in doubt might be a home. Leave out --out to see the report, "
+          + "then name more backups or add --accept-loss"
+      :only_in_backups =>
+        "the copy would lack changed chunks that only a backup has. Leave out --out to see the "
+          + "report, then restore them or add --accept-loss"
+      :both =>
+        "the copy would lack changed chunks that only a backup has, and what's lost or still in "
+          + "doubt might be a home. Leave out --out to see the report, or add --accept-loss"
+    }
+  }
+}
+
+fn Repair.loss(self) -> Loss? {
+  match (@fills_all_damage(), @only_in_backups.is_empty()) {
+    (true, true) => none
+    (false, true) => :unfilled_damage
+    (true, false) => :only_in_backups
+    (false, false) => :both
+  }
+}
+
+// Returns the size of the copy, in bytes. Fails with any loss that isn't accepted.
+pub fn Repair.save(self, out: Path, accept_loss: Bool) -> Int {
   claim if succeeds { output.save(out: out) returned _ }
 
   claim before output.save(_, _, protected, _) {
@@ -159,6 +187,8 @@ pub fn Repair.save(self, out: Path) -> Int {
       }
     }
   }
+
+  if not accept_loss and @loss() is some(loss) { fail loss }
 
   var sources: List<read Folder> = [@present]
   for backup in @backups { sources.push(backup) }

@@ -172,7 +172,12 @@ fn section(title: Str, items: [Text]) -> List<Text> {
 
 // ## repair
 
-pub data Outcome { chunks: SavedChunks, report: List<Text>, has_loss: Bool, lacks_homes: Bool }
+pub data Outcome {
+  chunks: SavedChunks,
+  report: List<Text>,
+  has_unfilled_damage: Bool,
+  has_only_in_backups: Bool,
+}
 
 type Objects = List<(Position, Object)>
 
@@ -207,17 +212,22 @@ pub fn repair(files: Files, name: Str, backups: [Text]) -> Outcome {
   in_doubt = found.in_doubt.count(position => not chunks.has(position))
   report += section("Lost chunks", lost.map(position => "{position}"))
   report.push(heading("Slots still in doubt", in_doubt))
-  absent = absent_homes(files, backups, chunks)
-  if absent.size > 0 {
-    report += section("Changed chunks that only a backup has", absent)
+  only_in_backups = list_only_in_backups(files, backups, chunks)
+  if only_in_backups.size > 0 {
+    report += section("Changed chunks that only a backup has", only_in_backups)
   }
 
   report += section("Objects left out, because they would be duplicated", in_order(left_out))
   report += section("Broken portals and other links", in_order(broken_links(chunks)))
-  Outcome { chunks, report, has_loss: lost.size + in_doubt > 0, lacks_homes: absent.size > 0 }
+  Outcome {
+    chunks,
+    report,
+    has_unfilled_damage: lost.size + in_doubt > 0,
+    has_only_in_backups: only_in_backups.size > 0,
+  }
 }
 
-fn absent_homes(files: Files, backups: [Text], repaired: SavedChunks) -> List<Text> {
+fn list_only_in_backups(files: Files, backups: [Text], repaired: SavedChunks) -> List<Text> {
   var lines = List<(Position, Text)>()
   for backup in backups {
     for position, bytes in examine(files, backup).sound {

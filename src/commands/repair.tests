@@ -74,21 +74,21 @@ const repair_report = """
     portal #6 at 42,3 links to #7 at 0,0, but that object isn't there
   """
 
-fn loss_refusal() -> CommandResult {
+fn unfilled_damage_refusal() -> CommandResult {
   refusal(
     "what's lost or still in doubt might be a home. Leave out --out to see the report, "
       + "then name more backups or add --accept-loss"
   )
 }
 
-fn absence_refusal() -> CommandResult {
+fn only_in_backups_refusal() -> CommandResult {
   refusal(
     "the copy would lack changed chunks that only a backup has. Leave out --out to see the "
       + "report, then restore them or add --accept-loss"
   )
 }
 
-fn double_refusal() -> CommandResult {
+fn both_losses_refusal() -> CommandResult {
   refusal(
     "the copy would lack changed chunks that only a backup has, and what's lost or still in doubt "
       + "might be a home. Leave out --out to see the report, or add --accept-loss"
@@ -188,7 +188,7 @@ test "a generated world with an overwritten file is repaired from two backups" w
       "  portal #21 at 2,0 links to #20 at -6,3, but that object isn't there",
       only_reported,
     ])
-    expect run_command("repair world early late --out fixed") == loss_refusal()
+    expect run_command("repair world early late --out fixed") == unfilled_damage_refusal()
       and not exists("fixed")
     expect run_command("repair world early late --out fixed --accept-loss") == printed([
       "Damaged tables: 1",
@@ -225,7 +225,7 @@ test "one lost chunk needs --accept-loss, until a backup fills it" with scenario
   with_village(() => {
     put("then", village())
     flip("w/r.0.0.region", in_record(0, :first_identity))
-    expect run_command("repair w -o new") == loss_refusal() and not exists("new")
+    expect run_command("repair w -o new") == unfilled_damage_refusal() and not exists("new")
     expect run_command("repair w then -o new").exit_code == 0 and is_saved("new", village())
   })
 }
@@ -237,7 +237,7 @@ test "one slot in doubt needs --accept-loss, until a backup fills it" with scena
     put("then", full)
     flip("now/r.0.0.region", in_last_entry_size)
     expect run_command("repair now").stdout.contains("Lost chunks: none\nSlots still in doubt: 1\n")
-    expect run_command("repair now -o new") == loss_refusal() and not exists("new")
+    expect run_command("repair now -o new") == unfilled_damage_refusal() and not exists("new")
     expect run_command("repair now then -o new").exit_code == 0 and is_saved("new", full)
   })
 }
@@ -262,7 +262,7 @@ test "a home that only a backup has is listed, needs --accept-loss, and isn't br
       """
     command = "repair then {first} {second}"
     expect run_command(command) == printed([findings, only_reported])
-    expect run_command("{command} --out fixed") == absence_refusal() and not exists("fixed")
+    expect run_command("{command} --out fixed") == only_in_backups_refusal() and not exists("fixed")
     expect run_command("{command} --out fixed --accept-loss")
       == printed([findings, "Wrote fixed: 1.1 MiB."])
     expect chunks_of("fixed") == chunks_of("then")
@@ -280,7 +280,7 @@ test "what only a backup has goes by file and slot, and names the first where it
       .contains("only a backup has: 3\n  320,0 in ./b/\n  65,0 in ./b/\n  64,1 in a\nObjects")
 
     flip("w/r.0.0.region", in_record(0, :visit_seconds))
-    expect run_command("repair w a -o new") == double_refusal() and not exists("new")
+    expect run_command("repair w a -o new") == both_losses_refusal() and not exists("new")
   })
 }
 
@@ -350,10 +350,15 @@ test "a repair's files and report match a plain model" (now: Sketch, first: Sket
     outcome = run_command("repair now first second -o new {consent}")
     if expected.chunks.is_empty() {
       expect outcome == refusal("the repaired world would have no chunks")
-    } else if expected.has_loss and consent == "" {
-      expect outcome == if expected.lacks_homes { double_refusal() } else { loss_refusal() }
-    } else if expected.lacks_homes and consent == "" {
-      expect outcome == absence_refusal()
+    } else if expected.has_unfilled_damage and consent == "" {
+      expect outcome
+        == if expected.has_only_in_backups {
+          both_losses_refusal()
+        } else {
+          unfilled_damage_refusal()
+        }
+    } else if expected.has_only_in_backups and consent == "" {
+      expect outcome == only_in_backups_refusal()
     } else {
       saved = files_holding("new", expected.chunks)
       size = report.bytes(saved.sum(((_, bytes)) => bytes.size))
