@@ -209,7 +209,8 @@ fn run_trim(path: Path, options: TrimOptions) {
 
   claim if succeeds { trim.save(out: options.out.path()) returned _ }
 
-  source = open_to_copy(path)
+  source = Folder.open(path)
+  warn_of_other_files(source)
   policy = policy_of(options.margin, options.min_visit, options.drop)
   plan = trim.plan_or_refuse(source.world, policy)
   prove every position, _ in plan { source.world.has(position) }
@@ -244,7 +245,8 @@ fn run_restore(world_path: Path, backup_path: Path, options: RestoreOptions) {
       and merge.leaves_rest_alone(present.world, backup.world, area, merged)
   }
 
-  present = open_to_copy(world_path)
+  present = Folder.open(world_path)
+  warn_of_other_files(present)
   backup = Folder.open(backup_path)
   area = Rectangle(options.area.0, options.area.1)
   if not backup.world.any((position, _) => area.has(position)) {
@@ -344,12 +346,6 @@ fn run_repair(path: Path, backups: [cli.File], options: RepairOptions) {
 
   Console.print(report.repair_summary(repaired, backups.map(backup => backup.text())))
   Console.print(outcome)
-}
-
-fn open_to_copy(path: Path) -> Folder {
-  source = Folder.open(path)
-  warn_of_other_files(source)
-  source
 }
 
 // Warns of what a copy won't have, since someone may be about to delete the original.
