@@ -29,8 +29,8 @@ pub type Problem =
   | unfinished
   | no_regions
   | bad_name
-  | bad_table(sectors.Damage)
-  | bad_chunk(Position, record.Damage)
+  | bad_table(sectors.TableError)
+  | bad_chunk(Position, record.RecordError)
   | misplaced_chunk(Position)
   | changed
   | in_use
@@ -41,8 +41,8 @@ pub Error is Shown {
       :unfinished => "it's an unfinished copy. To use it anyway, move it somewhere else first"
       :no_regions => "there are no region files here"
       :bad_name => "a region file has to be named r.X.Z{extension}"
-      :bad_table(damage) => damage.message
-      :bad_chunk(position, damage) => "the chunk at {position} {damage.message}"
+      :bad_table(reason) => reason.message
+      :bad_chunk(position, reason) => "the chunk at {position} {reason.message}"
       :misplaced_chunk(position) => "the slot for {position} holds some other chunk"
       :changed => "it changed while it was being read. Stop the game and try again"
       :in_use => "another program has it open for writing. Stop the game and try again"
@@ -286,7 +286,7 @@ pub fn chunks_in(region: Region, records: Records) -> World fails Problem {
 
     if bytes.is_empty() { continue }
     position = region.position_of(slot)
-    found = record.decode(bytes) catch damage { fail :bad_chunk(position, damage) }
+    found = record.decode(bytes) catch reason { fail :bad_chunk(position, reason) }
     if found.position != position { fail :misplaced_chunk(position) }
     chunks[position] = found.chunk
   }
@@ -310,7 +310,7 @@ fn read_region(folder: Path, region: Region) -> (Records, World) {
 
   path = path_of(folder, region)
   file = io.read(path)
-  records = sectors.decode(file) catch damage { fail error_at(path, :bad_table(damage)) }
+  records = sectors.decode(file) catch reason { fail error_at(path, :bad_table(reason)) }
   chunks = chunks_in(region, records) catch problem { fail error_at(path, problem) }
   (records, chunks)
 }

@@ -13,11 +13,11 @@ import ./world { Biome, Chunk, Kind, Link, Object }
 // The tool never looks inside the terrain.
 pub data Record { position: Position, chunk: Chunk, terrain: [u8] }
 
-pub table Damage | message: Str {
-  bad_checksum   | "doesn't match its checksum"
-  truncated      | "is cut short"
-  unknown_biome  | "has an unknown biome"
-  unknown_object | "has an unknown kind of object or link"
+pub table RecordError | message: Str {
+  bad_checksum        | "doesn't match its checksum"
+  truncated           | "is cut short"
+  unknown_biome       | "has an unknown biome"
+  unknown_object      | "has an unknown kind of object or link"
 }
 
 // Nothing is lost in writing a record.
@@ -44,7 +44,7 @@ pub fn encode(record: Record) -> List<u8> {
   out
 }
 
-pub fn decode(bytes: [u8]) -> Record fails Damage {
+pub fn decode(bytes: [u8]) -> Record fails RecordError {
   claim terminates
   claim if succeeds {
     bytes == bytes_of(result.position, result.chunk, result.terrain)
@@ -59,7 +59,7 @@ pub fn decode(bytes: [u8]) -> Record fails Damage {
   checksum = bytes.be32(bytes.size - 4) else fail :truncated
   body = bytes[..bytes.size - 4]
   if crc.crc32(0, body) != checksum { fail :bad_checksum }
-  read_body(body) catch cursor.Error(_) { fail Damage.truncated }
+  read_body(body) catch cursor.Error(_) { fail RecordError.truncated }
 }
 
 // Returns the chunk, if these bytes are a valid record of that very position.
@@ -133,7 +133,7 @@ fn read_chunk(edit input: cursor.Cursor) -> Chunk {
     if (old input.rest).starts_with(chunk_bytes(chunk)) { succeeds and result == chunk }
   }
 
-  biome = Biome.all.get(input.u8()) else fail Damage.unknown_biome
+  biome = Biome.all.get(input.u8()) else fail RecordError.unknown_biome
   visit_seconds = input.be32()
   player_changes = input.be32()
   Chunk { biome, visit_seconds, player_changes, objects: read_objects(edit input) }
@@ -201,7 +201,7 @@ fn read_object(edit input: cursor.Cursor) -> Object {
   }
 
   id = input.be64()
-  kind = Kind.all.get(input.u8()) else fail Damage.unknown_object
+  kind = Kind.all.get(input.u8()) else fail RecordError.unknown_object
   Object { id, kind, link: read_link(edit input) }
 }
 
@@ -231,7 +231,7 @@ fn read_link(edit input: cursor.Cursor) -> Link? {
   match input.u8() {
     0 => none
     1 => Link { id: input.be64(), position: read_position(edit input) }
-    else => fail Damage.unknown_object
+    else => fail RecordError.unknown_object
   }
 }
 

@@ -13,11 +13,11 @@ const header_sectors = 17
 // The record in each slot. It's empty if there's no chunk there.
 pub type Records = List<List<u8>> where it.size == slot_count
 
-pub table Damage | message: Str {
-  not_a_region   | "it isn't a region file, or its header is cut short"
-  bad_checksum   | "its sector table doesn't match its checksum"
-  outside        | "its sector table points outside the file's records"
-  overlap        | "its sector table gives one sector to two chunks"
+pub table TableError | message: Str {
+  not_a_region       | "it isn't a region file, or its header is cut short"
+  bad_checksum       | "its sector table doesn't match its checksum"
+  outside            | "its sector table points outside the file's records"
+  overlap            | "its sector table gives one sector to two chunks"
 }
 
 // A file that was written here is accepted, and gives back each record, byte for byte.
@@ -139,7 +139,7 @@ fn seal(edit file: List<u8>) {
   file.store_be32(checksum_offset, table_checksum(file))
 }
 
-pub fn decode(file: [u8]) -> Records fails Damage {
+pub fn decode(file: [u8]) -> Records fails TableError {
   claim never panics
   claim succeeds == is_sound(file)
   claim if succeeds {
