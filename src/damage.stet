@@ -61,19 +61,21 @@ spec fn is_foreign(region: Region, bytes: [u8]) -> Bool {
   record.decode(bytes) returns found and Region.containing(found.position) != region
 }
 
-// Returns the file's sound chunks and its damage, both in slot order.
-pub fn survey(region: Region, file: [u8]) -> (World, Damage) {
+// One file's sound chunks and its damage, both in slot order.
+pub data Survey { sound: World, damage: Damage }
+
+pub fn survey(region: Region, file: [u8]) -> Survey {
   claim never panics
-  claim accounts_for(region, file, result.0, result.1)
-  claim result.1.is_empty() == is_undamaged(region, file)
+  claim accounts_for(region, file, result.sound, result.damage)
+  claim result.damage.is_empty() == is_undamaged(region, file)
 
   sound = sound_chunks(region, file)
   if sectors.is_table_intact(file, slot => sound.has(region.position_of(slot)))
       and not has_foreign_record(region, file) {
     damaged = damaged_chunks(region, file, sound)
-    (sound, Damage { chunks: damaged })
+    Survey { sound, damage: Damage { chunks: damaged } }
   } else {
-    (sound, Damage { tables: Set.of([region]) })
+    Survey { sound, damage: Damage { tables: Set.of([region]) } }
   }
 }
 

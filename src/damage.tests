@@ -13,6 +13,8 @@ const record_size = 40
 
 fn row(slots: [Int]) -> World { Map.of(slots, x => (at(x, 0), Chunk {})) }
 
+fn found(sound: World, damage: Damage) -> Survey { Survey { sound, damage } }
+
 fn bad_table() -> Damage { Damage { tables: Set.of([origin]) } }
 fn bad_chunks(slots: [Int]) -> Damage { Damage { chunks: Set.of(row(slots).keys()) } }
 
@@ -24,13 +26,13 @@ fn point(edit file: List<u8>, slot: Int, sector: u32, size: u32) {
 }
 
 test "a sound file has no damage, though most of its slots are empty" {
-  expect survey(origin, row_file()) == (row([0, 1, 2]), Damage {})
+  expect survey(origin, row_file()) == found(row([0, 1, 2]), Damage {})
 }
 
 test "a flipped bit in a record damages just that chunk" {
   var file = row_file()
   file[18 * 512 + each(0..record_size)] ^= u8(1) << each(0..8)
-  expect survey(origin, file) == (row([0, 2]), bad_chunks([1]))
+  expect survey(origin, file) == found(row([0, 2]), bad_chunks([1]))
 }
 
 test "a flipped bit in a table damages it, and loses only the chunk whose entry it's in" {
@@ -38,13 +40,13 @@ test "a flipped bit in a table damages it, and loses only the chunk whose entry 
   offset = each(0..40)
   file[offset] ^= u8(1) << each(0..8)
   sound = [0, 1, 2].filter(slot => offset / 8 != slot + 1)
-  expect survey(origin, file) == (row(sound), bad_table())
+  expect survey(origin, file) == found(row(sound), bad_table())
 }
 
 test "a flipped bit in padding isn't damage" {
   var file = row_file()
   file[each(8200, 17 * 512 - 1, 17 * 512 + record_size, 20 * 512 - 1)] ^= 1
-  expect survey(origin, file) == (row([0, 1, 2]), Damage {})
+  expect survey(origin, file) == found(row([0, 1, 2]), Damage {})
 }
 
 test "a file that's cut short keeps each record that's all there" {
@@ -53,7 +55,7 @@ test "a file that's cut short keeps each record that's all there" {
     sound = [0, 1, 2].filter(slot => (17 + slot) * 512 + record_size <= size)
     cut = [0, 1, 2].filter(slot => not sound.has(slot))
     expect survey(origin, file[..size])
-      == (row(sound), if size < 8200 { bad_table() } else { bad_chunks(cut) })
+      == found(row(sound), if size < 8200 { bad_table() } else { bad_chunks(cut) })
   }
 }
 
@@ -62,27 +64,27 @@ test "an entry that points astray damages its own chunk, and not one whose secto
   (sector, size) =
     each((17, record_size), (17, 1536), (18, 1024), (0, 1), (20, 1), (0xffff_ffff, 0xffff_ffff))
   point(edit file, 1, u32(sector), u32(size))
-  expect survey(origin, file) == (row([0, 2]), bad_chunks([1]))
+  expect survey(origin, file) == found(row([0, 2]), bad_chunks([1]))
 }
 
 test "a record in a free sector isn't found, even if an empty entry names it" {
   var file = row_file()
   point(edit file, 1, 18, 0)
-  expect survey(origin, file) == (row([0, 2]), Damage {})
+  expect survey(origin, file) == found(row([0, 2]), Damage {})
   file[0] ^= 1
-  expect survey(origin, file) == (row([0, 2]), bad_table())
+  expect survey(origin, file) == found(row([0, 2]), bad_table())
 }
 
 test "a record inside the header isn't sound" {
   var file = row_file()
   file[15 * 512..16 * 512].copy_from(row_file()[18 * 512..19 * 512])
   point(edit file, 1, 15, record_size)
-  expect survey(origin, file).0 == row([0, 2])
+  expect survey(origin, file).sound == row([0, 2])
 }
 
 test "a file under another region's name has a damaged table" {
   other = each(Region { x: 1, z: 0 }, Region { x: 0, z: -1 })
-  expect survey(other, row_file()) == (World(), Damage { tables: Set.of([other]) })
+  expect survey(other, row_file()) == found(World(), Damage { tables: Set.of([other]) })
 }
 
 // The row's file, with a record of this position in one of its sectors.
@@ -95,28 +97,28 @@ fn with_record(position: Position, sector: Int) -> List<u8> {
 
 test "a misplaced record damages the table only if it's from another region" {
   outside = each(at(32, 0), at(-1, 0), at(1, 32), at(1, -1))
-  expect survey(origin, with_record(outside, 18)) == (row([0, 2]), bad_table())
-  expect survey(origin, with_record(at(31, 31), 18)) == (row([0, 2]), bad_chunks([1]))
+  expect survey(origin, with_record(outside, 18)) == found(row([0, 2]), bad_table())
+  expect survey(origin, with_record(at(31, 31), 18)) == found(row([0, 2]), bad_chunks([1]))
 }
 
 test "another region's record spares the table if it's invalid, cut, in the header or unlisted" {
   var file = with_record(at(32, 0), 19)
-  expect survey(origin, file[..19 * 512 + record_size - 1]) == (row([0, 1]), bad_chunks([2]))
+  expect survey(origin, file[..19 * 512 + record_size - 1]) == found(row([0, 1]), bad_chunks([2]))
   point(edit file, 2, 19, record_size + 1)
-  expect survey(origin, file) == (row([0, 1]), bad_chunks([2]))
+  expect survey(origin, file) == found(row([0, 1]), bad_chunks([2]))
   point(edit file, 2, 19, 0)
-  expect survey(origin, file) == (row([0, 1]), Damage {})
+  expect survey(origin, file) == found(row([0, 1]), Damage {})
 
   file = with_record(at(32, 0), 15)
   point(edit file, 2, 15, record_size)
-  expect survey(origin, file).1.tables.is_empty()
+  expect survey(origin, file).damage.tables.is_empty()
 }
 
 test "an entry of the wrong size doesn't hide another region's record from a later one" {
   var file = with_record(at(32, 0), 17)
   point(edit file, 0, 17, record_size + 1)
   point(edit file, 1023, 17, record_size)
-  expect survey(origin, file) == (row([1, 2]), bad_table())
+  expect survey(origin, file) == found(row([1, 2]), bad_table())
 }
 
 test "two sound chunks that share a sector are both kept, and damage their table" {
@@ -125,9 +127,9 @@ test "two sound chunks that share a sector are both kept, and damage their table
   outer = record.encode(Record { position: at(0, 0), chunk: Chunk {}, terrain })
   var file = copy files_holding("w", Map.of_pairs([(at(0, 0), outer)]))[0].1
   point(edit file, 1, 18, u32(inner.size))
-  expect survey(origin, file) == (row([0, 1]), bad_table())
+  expect survey(origin, file) == found(row([0, 1]), bad_table())
 
   // Once one of them isn't sound, the table is.
   file[in_record(0, :terrain)] ^= 1
-  expect survey(origin, file) == (row([1]), bad_chunks([0]))
+  expect survey(origin, file) == found(row([1]), bad_chunks([0]))
 }

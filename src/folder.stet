@@ -3,7 +3,7 @@ import file_details
 import file_trees
 import io
 import system { FileTime }
-import ./damage { Damage, accounts_for, is_undamaged, survey }
+import ./damage { Damage, Survey, accounts_for, is_undamaged, survey }
 import ./geometry { Position }
 import ./record
 import ./region { Region, Slot, extension, slot_count, slot_of }
@@ -12,7 +12,7 @@ import ./world { Chunk, World }
 
 pub type Folder {
   pub readonly path: Path,
-  pub readonly world: World,
+  pub readonly world: World,             // by file name, and then by slot
   pub readonly other_names: List<Text>,  // what the folder holds besides region files
   files: Map<Region, Stamp>,
 }
@@ -70,7 +70,7 @@ pub fn Folder.open(path: Path) -> Folder {
     every position, _ in result.world { was_found(path, Region.containing(position), result.world) }
   }
 
-  (files, other_names) = list_world(path)
+  Listing { files, other_names } = list_world(path)
   var world = World()
   for region, _ in files {
     invariant every position, _ in world {
@@ -79,29 +79,30 @@ pub fn Folder.open(path: Path) -> Folder {
 
     invariant every done, _ in files { _rest.has(done) or was_found(path, done, world) }
 
-    (_, chunks) = read_region(path, region)
-    add_chunks(edit world, chunks)
+    add_chunks(edit world, read_region(path, region).chunks)
   }
 
   Folder { path, world, other_names, files }
 }
 
-// Reads past damage. The folder's world has just the sound chunks, by file name and then by slot.
-pub fn Folder.salvage(path: Path) -> (Folder, Damage) {
-  claim if succeeds { result.1.is_empty() == are_all_undamaged() }
-  claim if succeeds { result.0.path == path }
+// The folder's world has just the sound chunks.
+pub data Salvaged { folder: Folder, damage: Damage }
+
+pub fn Folder.salvage(path: Path) -> Salvaged {
+  claim if succeeds { result.damage.is_empty() == are_all_undamaged() }
+  claim if succeeds { result.folder.path == path }
 
   // Every region file is read, and none of its sound chunks or its damage is left out.
   claim if succeeds {
     last io.list_names(path) returned names and every name in names {
       if name.lower_ascii().ends_with(extension) {
         Region.from_file_name(name) is some(region)
-          and was_salvaged(path, region, result.0.world, result.1)
+          and was_salvaged(path, region, result.folder.world, result.damage)
       }
     }
   }
 
-  (files, other_names) = list_world(path)
+  Listing { files, other_names } = list_world(path)
   var world = World(), damage = Damage {}
   for region, _ in files {
     invariant damage.is_empty() == are_all_undamaged()
@@ -111,12 +112,12 @@ pub fn Folder.salvage(path: Path) -> (Folder, Damage) {
 
     invariant every done, _ in files { _rest.has(done) or was_salvaged(path, done, world, damage) }
 
-    (chunks, found) = salvage_region(path, region)
-    add_chunks(edit world, chunks)
-    damage.add(found)
+    found = salvage_region(path, region)
+    add_chunks(edit world, found.sound)
+    damage.add(found.damage)
   }
 
-  (Folder { path, world, other_names, files }, damage)
+  Salvaged { folder: Folder { path, world, other_names, files }, damage }
 }
 
 // Whether the other commands would accept each file that has been surveyed.
@@ -129,17 +130,17 @@ spec fn was_salvaged(folder: Path, region: Region, world: World, damage: Damage)
     from == folder
       and which == region
       and (every slot in 0..slot_count {
-        world.get(region.position_of(slot)) == found.0.get(region.position_of(slot))
+        world.get(region.position_of(slot)) == found.sound.get(region.position_of(slot))
       })
-      and damage.includes(found.1)
+      and damage.includes(found.damage)
   }
 }
 
-fn list_world(path: Path) -> (Map<Region, Stamp>, List<Text>) {
-  (files, other_names) = list(path)
+fn list_world(path: Path) -> Listing {
+  listing = list(path)
   if is_unfinished_copy(path) { fail error_at(path, :unfinished) }
-  if files.is_empty() { fail error_at(path, :no_regions) }
-  (files, other_names)
+  if listing.files.is_empty() { fail error_at(path, :no_regions) }
+  listing
 }
 
 // What a killed run leaves may lack homes, and the next save with the same `--out` removes it.
@@ -150,7 +151,7 @@ fn is_unfinished_copy(path: Path) -> Bool {
 // Whether the region's file has been read, and had the chunks that the world has there.
 spec fn was_found(folder: Path, region: Region, world: World) -> Bool {
   any read_region(from, which) returned found {
-    from == folder and which == region and are_records_of(world, region, found.0)
+    from == folder and which == region and are_records_of(world, region, found.records)
   }
 }
 
@@ -180,12 +181,12 @@ pub fn Folder.size(self) -> Int { @files.values().sum(stamp => stamp.stat.size) 
 pub fn Folder.records(self, region: Region) -> Records {
   claim if succeeds { are_records_of(@world, region, result) }
   claim if succeeds and @files.has(region) {
-    last read_region(@path, region) returned found and found.0 == result
+    last read_region(@path, region) returned found and found.records == result
   }
 
   if not @files.has(region) { return List.filled(slot_count, List<u8>()) }
 
-  (records, chunks) = read_region(@path, region)
+  Contents { records, chunks } = read_region(@path, region)
   if not region.is_same_in(@world, chunks) { fail error_at(@path, :changed) }
   records
 }
@@ -235,14 +236,15 @@ pub fn Folder.salvaged_records(self, region: Region) -> Records {
 // Notices a region that was added, removed or saved since the folder was opened. That covers those
 // that aren't read again, where a player may just have built something.
 pub fn Folder.check_unchanged(self) {
-  claim if succeeds { last list(@path) returned found and found.0 == @files }
+  claim if succeeds {
+    last list(@path) returned listing and listing.files == @files
+  }
 
   for region, stamp in @files {
     if stamp.is_open_for_writing == true { fail error_at(path_of(@path, region), :in_use) }
   }
 
-  (files, _) = list(@path)
-  if files != @files { fail error_at(@path, :changed) }
+  if list(@path).files != @files { fail error_at(@path, :changed) }
 }
 
 // Whether each slot has the record of the world's chunk there, or is empty if there's none.
@@ -294,15 +296,18 @@ pub fn chunks_in(region: Region, records: Records) -> World fails Problem {
   chunks
 }
 
-fn read_region(folder: Path, region: Region) -> (Records, World) {
+// A region file's records, and the chunks that they decode to.
+data Contents { records: Records, chunks: World }
+
+fn read_region(folder: Path, region: Region) -> Contents {
   claim if succeeds {
     last io.read(path_of(folder, region), _) returned file
-      and every slot in 0..slot_count { sectors.holds(file, slot, result.0[slot]) }
+      and every slot in 0..slot_count { sectors.holds(file, slot, result.records[slot]) }
   }
 
-  claim if succeeds { are_records_of(result.1, region, result.0) }
+  claim if succeeds { are_records_of(result.chunks, region, result.records) }
   claim if succeeds {
-    every position, _ in result.1 { Region.containing(position) == region }
+    every position, _ in result.chunks { Region.containing(position) == region }
   }
 
   // It accepts just the files in which `survey` finds no damage.
@@ -312,17 +317,17 @@ fn read_region(folder: Path, region: Region) -> (Records, World) {
   file = io.read(path)
   records = sectors.decode(file) catch reason { fail error_at(path, :bad_table(reason)) }
   chunks = chunks_in(region, records) catch problem { fail error_at(path, problem) }
-  (records, chunks)
+  Contents { records, chunks }
 }
 
-fn salvage_region(folder: Path, region: Region) -> (World, Damage) {
+fn salvage_region(folder: Path, region: Region) -> Survey {
   claim if succeeds {
     last io.read(path_of(folder, region), _) returned file
-      and accounts_for(region, file, result.0, result.1)
+      and accounts_for(region, file, result.sound, result.damage)
   }
 
   claim if succeeds {
-    every position, _ in result.0 { Region.containing(position) == region }
+    every position, _ in result.sound { Region.containing(position) == region }
   }
 
   survey(region, io.read(path_of(folder, region)))
@@ -330,17 +335,19 @@ fn salvage_region(folder: Path, region: Region) -> (World, Damage) {
 
 fn path_of(folder: Path, region: Region) -> Path { "{folder}/{region.file_name()}" }
 
-fn list(folder: Path) -> (Map<Region, Stamp>, List<Text>) {
+data Listing { files: Map<Region, Stamp>, other_names: List<Text> }
+
+fn list(folder: Path) -> Listing {
   claim if succeeds {
     last io.list_names(folder) returned names and every name in names {
       if name.lower_ascii().ends_with(extension) {
-        Region.from_file_name(name) is some(region) and result.0.has(region)
+        Region.from_file_name(name) is some(region) and result.files.has(region)
       }
     }
   }
 
   claim if succeeds {
-    every region, stamp in result.0 { stamp_of(folder, region) returned stamp }
+    every region, stamp in result.files { stamp_of(folder, region) returned stamp }
   }
 
   var files = Map<Region, Stamp>(), other_names = List<Text>()
@@ -353,7 +360,7 @@ fn list(folder: Path) -> (Map<Region, Stamp>, List<Text>) {
     }
   }
 
-  (files, other_names)
+  Listing { files, other_names }
 }
 
 fn stamp_of(folder: Path, region: Region) -> Stamp {

@@ -94,7 +94,7 @@ test "a region that's removed is noticed" {
 
 test "a salvaged chunk that's changed or damaged afterward is noticed" {
   put(one_chunk)
-  (salvaged, _) = Folder.salvage("w")
+  salvaged = Folder.salvage("w").folder
   match each(0..3) {
     0 => put(Map.of_pairs([(at(1, 2), Chunk { player_changes: 1 })]))
     1 => Fs.files["w/r.0.0.region"][in_record(0, :terrain)] ^= 1

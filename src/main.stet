@@ -4,7 +4,7 @@ import error
 import file_trees
 import io
 import system
-import ./folder { Folder }
+import ./folder { Folder, Salvaged }
 import ./geometry { Position, Rectangle }
 import ./history
 import ./keep { Plan, Policy }
@@ -44,7 +44,7 @@ claim before output.save(_, _, sources, _) { has_every_salvaged(sources) }
 
 spec fn has_every_salvaged(sources: [read Folder]) -> Bool {
   every Folder.salvage(_) returned salvaged {
-    any source in sources { source.is_same_listing(salvaged.0) }
+    any source in sources { source.is_same_listing(salvaged.folder) }
   }
 }
 
@@ -271,7 +271,7 @@ fn run_check(path: Path) -> u8 {
     result == if folder.are_all_undamaged() { 0 } else { 1 }
   }
 
-  (source, damage) = Folder.salvage(path)
+  Salvaged { folder: source, damage } = Folder.salvage(path)
   Console.print(report.check_summary(source.world, damage))
   if damage.is_empty() { 0 } else { 1 }
 }
@@ -288,9 +288,9 @@ fn run_repair(path: Path, backups: [cli.File], options: RepairOptions) {
   claim before output.save(_, saved, _, _) {
     any Folder.salvage(from) returned found {
       from == path
-        and (every position, chunk in found.0.world { saved.get(position) == chunk })
+        and (every position, chunk in found.folder.world { saved.get(position) == chunk })
         and every position: Position {
-          if found.1.covers(position) { saved.has(position) or options.accept_loss }
+          if found.damage.covers(position) { saved.has(position) or options.accept_loss }
         }
     }
   }
@@ -298,7 +298,7 @@ fn run_repair(path: Path, backups: [cli.File], options: RepairOptions) {
   // Without consent, the copy has a chunk wherever any backup has a sound one that was changed.
   claim before output.save(_, saved, _, _) {
     every Folder.salvage(_) returned found {
-      every position, chunk in found.0.world {
+      every position, chunk in found.folder.world {
         if chunk.player_changes > 0 { saved.has(position) or options.accept_loss }
       }
     }
@@ -313,26 +313,26 @@ fn run_repair(path: Path, backups: [cli.File], options: RepairOptions) {
   // The bytes that are kept come from the world that the user named.
   claim before Repair.save(repaired, _, _) {
     any Folder.salvage(from) returned found {
-      from == path and identical(repaired.present, found.0)
+      from == path and identical(repaired.present, found.folder)
     }
   }
 
-  (present, damage) = Folder.salvage(path)
+  Salvaged { folder: present, damage } = Folder.salvage(path)
   warn_of_other_files(present)
   spec as_read = (present, damage)
   var repaired = Repair(present, damage)
   for backup in backups {
     invariant identical((repaired.present, repaired.damage), as_read)
-    invariant every Folder.salvage(_) returned salvaged { repaired.has_input(salvaged.0) }
+    invariant every Folder.salvage(_) returned salvaged { repaired.has_input(salvaged.folder) }
     invariant every Folder.salvage(_) returned salvaged {
-      every position, chunk in salvaged.0.world {
+      every position, chunk in salvaged.folder.world {
         if chunk.player_changes > 0 {
           repaired.merged.world.has(position) or repaired.only_in_backups.has(position)
         }
       }
     }
 
-    repaired.fill_from(Folder.salvage(backup.path()).0)
+    repaired.fill_from(Folder.salvage(backup.path()).folder)
   }
 
   if repaired.merged.world.is_empty() { fail Refusal.nothing_to_repair }

@@ -116,5 +116,5 @@ fn is_as_planned(region: Region, records: Records, world: World) -> Bool {
 // `check` finds no damage in a file that's made of such records.
 pub proof fn passes_check(world: World, region: Region, records: Records) {
   require are_records_of(world, region, records)
-  claim if sectors.encode(records) returns file { damage.survey(region, file).1.is_empty() }
+  claim if sectors.encode(records) returns file { damage.survey(region, file).damage.is_empty() }
 }
