@@ -70,7 +70,8 @@ pub fn Folder.open(path: Path) -> Folder {
     every position, _ in result.world { was_found(path, Region.containing(position), result.world) }
   }
 
-  Listing { files, other_names } = list_world(path)
+  Listing { files, other_names } = list_files(path)
+  check_is_world(path, files)
   var world = World()
   for region, _ in files {
     invariant every position, _ in world {
@@ -102,7 +103,8 @@ pub fn Folder.salvage(path: Path) -> Salvaged {
     }
   }
 
-  Listing { files, other_names } = list_world(path)
+  Listing { files, other_names } = list_files(path)
+  check_is_world(path, files)
   var world = World(), damage = Damage {}
   for region, _ in files {
     invariant damage.is_empty() == are_all_undamaged()
@@ -136,11 +138,9 @@ spec fn was_salvaged(folder: Path, region: Region, world: World, damage: Damage)
   }
 }
 
-fn list_world(path: Path) -> Listing {
-  listing = list(path)
+fn check_is_world(path: Path, files: Map<Region, Stamp>) {
   if is_unfinished_copy(path) { fail error_at(path, :unfinished) }
-  if listing.files.is_empty() { fail error_at(path, :no_regions) }
-  listing
+  if files.is_empty() { fail error_at(path, :no_regions) }
 }
 
 // What a killed run leaves may lack homes, and the next save with the same `--out` removes it.
@@ -210,7 +210,7 @@ pub fn Folder.salvaged_records(self, region: Region) -> Records {
   }
 
   var records = List.filled(slot_count, List<u8>())
-  if region.is_same_in(@world, World()) { return records }
+  if region.is_empty_in(@world) { return records }
 
   file = io.read(path_of(@path, region))
   for slot in 0..slot_count {
@@ -237,14 +237,14 @@ pub fn Folder.salvaged_records(self, region: Region) -> Records {
 // that aren't read again, where a player may just have built something.
 pub fn Folder.check_unchanged(self) {
   claim if succeeds {
-    last list(@path) returned listing and listing.files == @files
+    last list_files(@path) returned listing and listing.files == @files
   }
 
   for region, stamp in @files {
     if stamp.is_open_for_writing == true { fail error_at(path_of(@path, region), :in_use) }
   }
 
-  if list(@path).files != @files { fail error_at(@path, :changed) }
+  if list_files(@path).files != @files { fail error_at(@path, :changed) }
 }
 
 // Whether each slot has the record of the world's chunk there, or is empty if there's none.
@@ -337,7 +337,7 @@ fn path_of(folder: Path, region: Region) -> Path { "{folder}/{region.file_name()
 
 data Listing { files: Map<Region, Stamp>, other_names: List<Text> }
 
-fn list(folder: Path) -> Listing {
+fn list_files(folder: Path) -> Listing {
   claim if succeeds {
     last io.list_names(folder) returned names and every name in names {
       if name.lower_ascii().ends_with(extension) {

@@ -37,6 +37,11 @@ pub fn Region.is_same_in(self, a: World, b: World) -> Bool {
   every slot in 0..slot_count { a.get(@position_of(slot)) == b.get(@position_of(slot)) }
 }
 
+// Whether the world has no chunks in this region.
+pub fn Region.is_empty_in(self, world: World) -> Bool {
+  every slot in 0..slot_count { not world.has(@position_of(slot)) }
+}
+
 pub fn Region.file_name(self) -> Text { "r.{@x}.{@z}{extension}" }
 
 // Accepts only the spelling that `file_name` gives, so that two files can't claim one region.
