@@ -106,18 +106,15 @@ fn has_foreign_record(region: Region, file: [u8]) -> Bool {
   claim result == points_to_other_region(region, file)
 
   // Each entry of a wrecked table may point to most of its file, so don't check one twice.
-  var tried = Set<(Int, Int)>()
+  var tried = Set<sectors.Entry>()
   for slot in 0..slot_count {
-    invariant every span in tried {
-      0 <= span.0 <= span.1 <= file.size and not is_foreign(region, file[span.0..span.1])
-    }
+    invariant every entry in tried { not is_foreign(region, entry.record_in(file)) }
 
-    bytes = sectors.record_at(file, slot)
+    entry = sectors.entry_at(file, slot) else continue
+    bytes = entry.record_in(file)
     position = record.stated_position(bytes) else continue
     if Region.containing(position) == region { continue }
-    if tried.add(sectors.span_at(file, slot)) and record.chunk_at(position, bytes) is not none {
-      return true
-    }
+    if tried.add(entry) and record.chunk_at(position, bytes) is not none { return true }
   }
 
   false

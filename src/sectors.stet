@@ -91,6 +91,8 @@ spec fn number_at(file: [u8], offset: Int) -> Int {
     + Int(file[offset + 3])
 }
 
+// ## Writing
+
 // Writes the records one after another, with no free sectors.
 pub fn encode(records: Records) -> List<u8> {
   claim every slot in 0..slot_count { holds(result, slot, records[slot]) }
@@ -139,41 +141,6 @@ fn seal(edit file: List<u8>) {
   file.store_be32(checksum_offset, table_checksum(file))
 }
 
-pub fn decode(file: [u8]) -> Records fails TableError {
-  claim never panics
-  claim succeeds == is_sound(file)
-  claim if succeeds {
-    every slot in 0..slot_count { holds(file, slot, result[slot]) }
-  }
-
-  if file.size < table_end or not file.starts_with(magic) { fail :not_a_region }
-  if file.load_be32(checksum_offset) != table_checksum(file) { fail :bad_checksum }
-
-  var records = List<List<u8>>()
-  var is_used = List.filled(file.size.ceil_div(sector_size), false)
-  for slot in 0..slot_count {
-    invariant records.size == slot
-    invariant are_apart(file, slot)
-    invariant every sector in 0..is_used.size { is_used[sector] == is_taken(file, slot, sector) }
-
-    first_sector = Int(file.load_be32(entry_offset(slot)))
-    size = Int(file.load_be32(entry_offset(slot) + 4))
-    if size == 0 {
-      records.push([])
-      continue
-    }
-
-    start = first_sector * sector_size
-    if first_sector < header_sectors or start + size > file.size { fail :outside }
-    edit claimed = is_used[first_sector..first_sector + size.ceil_div(sector_size)]
-    if claimed.has(true) { fail :overlap }
-    claimed.fill(true)
-    records.push(file[start..start + size])
-  }
-
-  records
-}
-
 fn entry_offset(slot: Slot) -> Size { table_offset + slot * entry_size }
 
 fn table_checksum(file: [u8]) -> u32 {
@@ -182,37 +149,29 @@ fn table_checksum(file: [u8]) -> u32 {
   crc.crc32(0, file[table_offset..table_end])
 }
 
-// ## Reading past damage
+// ## Reading the whole table
 
-// The bytes that the slot's entry points to, whatever state the rest of the table is in. There are
-// none unless they all lie between the header and the end of the file.
-pub fn record_at(file: [u8], slot: Slot) -> [u8] {
-  claim result.is_empty() or holds(file, slot, result)
-  claim every record: List<u8> {
-    if holds(file, slot, record) { result == record }
+pub fn decode(file: [u8]) -> Records fails TableError {
+  claim never panics
+  claim succeeds == is_sound(file)
+  claim if succeeds {
+    every slot in 0..slot_count { holds(file, slot, result[slot]) }
   }
 
-  (start, end) = span_at(file, slot)
-  file[start..end]
-}
+  if find_table_error(file, _ => true) is some(error) { fail error }
 
-// The offsets at which those bytes start and end.
-pub fn span_at(file: [u8], slot: Slot) -> (Int, Int) {
-  if not has_entry(file, slot) { return (0, 0) }
+  var records = List<List<u8>>()
+  for slot in 0..slot_count {
+    invariant records.size == slot
 
-  start = Int(file.load_be32(entry_offset(slot))) * sector_size
-  end = start + Int(file.load_be32(entry_offset(slot) + 4))
-  if start < header_sectors * sector_size or end > file.size { return (0, 0) }
-  (start, end)
-}
+    records.push(record_at(file, slot))
+  }
 
-// Whether the table says that the slot has a chunk.
-pub fn has_entry(file: [u8], slot: Slot) -> Bool {
-  file.size >= table_end and file.load_be32(entry_offset(slot) + 4) > 0
+  records
 }
 
 // Whether the table is all there and matches its checksum, and gives no sector to two of the slots
-// that count.
+// that count. An entry that points outside the file's records never counts.
 pub fn is_table_intact(file: [u8], counts: fn(Slot) -> Bool) -> Bool {
   claim if result { is_sealed(file) }
   claim if is_sound(file) { result }
@@ -222,8 +181,21 @@ pub fn is_table_intact(file: [u8], counts: fn(Slot) -> Bool) -> Bool {
 
   claim if result and all_count { is_sound(file) }
 
-  if file.size < table_end or not file.starts_with(magic) { return false }
-  if file.load_be32(checksum_offset) != table_checksum(file) { return false }
+  find_table_error(file, slot => not record_at(file, slot).is_empty() and counts(slot)) is none
+}
+
+// The first thing that's wrong with the header, or with the entries of the slots that count.
+fn find_table_error(file: [u8], counts: fn(Slot) -> Bool) -> TableError? {
+  claim if result is none { is_sealed(file) }
+  claim if is_sound(file) { result is none }
+  spec all_count = every slot in 0..slot_count {
+    if has_entry(file, slot) { counts(slot) }
+  }
+
+  claim if result is none and all_count { is_sound(file) }
+
+  if file.size < table_end or not file.starts_with(magic) { return :not_a_region }
+  if file.load_be32(checksum_offset) != table_checksum(file) { return :bad_checksum }
 
   var is_used = List.filled(file.size.ceil_div(sector_size), false)
   for slot in 0..slot_count {
@@ -232,14 +204,56 @@ pub fn is_table_intact(file: [u8], counts: fn(Slot) -> Bool) -> Bool {
       if is_used[sector] or all_count { is_used[sector] == is_taken(file, slot, sector) }
     }
 
-    size = record_at(file, slot).size
-    if size == 0 or not counts(slot) { continue }
+    entry = entry_at(file, slot) else continue
+    if not counts(slot) { continue }
+    if not entry.fits_in(file) { return :outside }
 
-    first_sector = Int(file.load_be32(entry_offset(slot)))
-    edit claimed = is_used[first_sector..first_sector + size.ceil_div(sector_size)]
-    if claimed.has(true) { return false }
+    end_sector = entry.first_sector + entry.size.ceil_div(sector_size)
+    edit claimed = is_used[entry.first_sector..end_sector]
+    if claimed.has(true) { return :overlap }
     claimed.fill(true)
   }
 
-  true
+  none
 }
+
+// ## Reading one entry, whatever state the rest of the table is in
+
+// Where the table says that a record is, and its size in bytes.
+pub type Entry { first_sector: EntryNumber, size: EntryNumber }
+
+type EntryNumber = Int where 0 <= it <= 0xffff_ffff
+
+// Returns none if the slot is empty, or the table is cut short.
+pub fn entry_at(file: [u8], slot: Slot) -> Entry? {
+  if file.size < table_end { return none }
+
+  size = file.load_be32(entry_offset(slot) + 4)
+  if size == 0 { return none }
+  Entry { first_sector: file.load_be32(entry_offset(slot)), size }
+}
+
+// Whether the table says that the slot has a chunk.
+pub fn has_entry(file: [u8], slot: Slot) -> Bool { entry_at(file, slot) is not none }
+
+// The bytes that the slot's entry points to. There are none unless it fits in the file.
+pub fn record_at(file: [u8], slot: Slot) -> [u8] {
+  claim result.is_empty() or holds(file, slot, result)
+  claim every record: List<u8> {
+    if holds(file, slot, record) { result == record }
+  }
+
+  entry = entry_at(file, slot) else return []
+  entry.record_in(file)
+}
+
+pub fn Entry.record_in(self, file: [u8]) -> [u8] {
+  if @fits_in(file) { file[@start()..@start() + @size] } else { [] }
+}
+
+// Whether the whole record lies between the header and the end of the file.
+fn Entry.fits_in(self, file: [u8]) -> Bool {
+  @first_sector >= header_sectors and @start() + @size <= file.size
+}
+
+fn Entry.start(self) -> Int { @first_sector * sector_size }
