@@ -177,7 +177,7 @@ fn run_map(path: Path, options: MapOptions) {
     Console.print(svg_map.draw(source.world, plan, area))
   } else {
     Console.print(text_map.draw(source.world, plan, area, options.size))
-    Console.print(report.trim_summary(source.world, plan, policy.drop))
+    Console.print(report.kept_and_dropped_counts(source.world, plan, policy.drop))
   }
 }
 
@@ -215,7 +215,7 @@ fn run_trim(path: Path, options: TrimOptions) {
   plan = trim.plan_or_refuse(source.world, policy)
   prove every position, _ in plan { source.world.has(position) }
   size = trim.save(source, plan, options.out.path())
-  Console.print(report.trim_summary(source.world, plan, policy.drop))
+  Console.print(report.kept_and_dropped_counts(source.world, plan, policy.drop))
   Console.print(
     "Wrote {options.out.text()}: {report.bytes(size)}, from {report.bytes(source.size())}."
   )

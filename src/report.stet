@@ -11,21 +11,24 @@ import ./world { Object, World }
 const duplicates_title = "Objects left out, because they would be duplicated"
 const broken_links_title = "Broken portals and other links"
 
-pub fn plan_summary(world: World, plan: Plan) -> Text {
+// The `Keeping` line, which the picture shows by itself.
+pub fn kept_counts(world: World, plan: Plan) -> Text {
   counts = Reason.all.map(
     reason => "{plan.count((_, each) => each == reason).with_commas()} {reason.description}"
   )
   "Keeping {plan.size.with_commas()} of {chunks(world.size)}: {counts.join(", ")}."
 }
 
-// The plan's summary, and then what it leaves out of the rectangle to drop, if there is one.
-pub fn trim_summary(world: World, plan: Plan, drop: Rectangle?) -> Text {
-  summary = plan_summary(world, plan)
-  area = drop else return summary
+// What a trim and the text map print. It has a `Dropping` line too, if there's a rectangle to drop.
+pub fn kept_and_dropped_counts(world: World, plan: Plan, drop: Rectangle?) -> Text {
+  kept = kept_counts(world, plan)
+  area = drop else return kept
   dropped = world.count((position, _) => area.has(position) and not plan.has(position))
-  "{summary}\nDropping {chunks(dropped)} in {area}."
+  "{kept}\nDropping {chunks(dropped)} in {area}."
 }
 
+// No list needs sorting. The first three each come from one folder, which was read in file order.
+// The broken links follow `merged`, which has the chunks that stay and then the restored ones.
 pub fn restore_summary(
   present: World,
   backup: World,
@@ -39,31 +42,25 @@ pub fn restore_summary(
     lines.push("Not in the backup, so left alone: {chunks_and_changes(unsaved)}.")
   }
 
-  setbacks = aftermath.setbacks(present, merged.world)
-    .sorted_by(setback => file_order(setback.position))
-    .map(describe_setback)
-  if not setbacks.is_empty() {
-    lines.push(section("Chunks that lose player changes", setbacks))
-  }
-
+  setbacks = aftermath.setbacks(present, merged.world).map(describe_setback)
   duplicates = merged.duplicates.map(describe_duplicate)
   lost = aftermath.lost_objects(present, merged.world)
     .map(placed => describe(placed.object, placed.position))
   broken_before = Set.of(aftermath.broken_links(present).map(link => link.source.object))
   broken = aftermath.broken_links(merged.world)
     .map(link => describe_broken(link, broken_before.has(link.source.object)))
-  lines.push(section(duplicates_title, duplicates))
-  lines.push(section("Objects removed with the chunks that are replaced", lost))
-  lines.push(section(broken_links_title, broken))
+  add_section_if_any(edit lines, "Chunks that lose player changes", setbacks)
+  add_section(edit lines, duplicates_title, duplicates)
+  add_section(edit lines, "Objects removed with the chunks that are replaced", lost)
+  add_section(edit lines, broken_links_title, broken)
   lines.join("\n")
 }
 
 pub fn check_summary(sound: World, damage: Damage) -> Text {
-  lines = [
-    section("Damaged tables", damage.tables.map(region => region.file_name())),
-    section("Damaged chunks", damage.chunks.map(position => position.text())),
-    "Sound: {chunks(sound.size)}.",
-  ]
+  var lines = List<Text>()
+  add_section(edit lines, "Damaged tables", damage.tables.map(region => region.file_name()))
+  add_section(edit lines, "Damaged chunks", damage.chunks.map(position => position.text()))
+  lines.push("Sound: {chunks(sound.size)}.")
   lines.join("\n")
 }
 
@@ -74,7 +71,7 @@ pub fn repair_summary(repair: Repair, names: [Str]) -> Text {
     lines.push("From {names[index]}: {chunks_and_changes(backup.world)}.")
   }
 
-  in_doubt = repair.slots_in_doubt()
+  // These three come from several folders, so they have to be put in file order.
   only_in_backups = repair.only_in_backups.entry_list()
     .sorted_by(entry => file_order(entry.key))
     .map(entry => "{entry.key} in {names[entry.value]}")
@@ -84,14 +81,11 @@ pub fn repair_summary(repair: Repair, names: [Str]) -> Text {
   broken = aftermath.broken_links(repair.merged.world)
     .sorted_by(link => file_order(link.source.position))
     .map(link => describe_broken(link, was_broken: false))
-  lines.push(section("Lost chunks", repair.lost_chunks().map(position => position.text())))
-  lines.push("Slots still in doubt: {if in_doubt == 0 { "none" } else { in_doubt.with_commas() }}")
-  if not only_in_backups.is_empty() {
-    lines.push(section("Changed chunks that only a backup has", only_in_backups))
-  }
-
-  lines.push(section(duplicates_title, duplicates))
-  lines.push(section(broken_links_title, broken))
+  add_section(edit lines, "Lost chunks", repair.lost_chunks().map(position => position.text()))
+  lines.push(heading("Slots still in doubt", repair.slots_in_doubt()))
+  add_section_if_any(edit lines, "Changed chunks that only a backup has", only_in_backups)
+  add_section(edit lines, duplicates_title, duplicates)
+  add_section(edit lines, broken_links_title, broken)
   lines.join("\n")
 }
 
@@ -99,12 +93,18 @@ fn file_order(position: Position) -> (Text, Int) {
   (Region.containing(position).file_name(), slot_of(position))
 }
 
-fn section(title: Str, items: [Text]) -> Text {
-  if items.is_empty() {
-    "{title}: none"
-  } else {
-    "{title}: {items.size.with_commas()}\n  {items.join("\n  ")}"
-  }
+fn heading(title: Str, count: Int) -> Text {
+  if count == 0 { "{title}: none" } else { "{title}: {count.with_commas()}" }
+}
+
+fn add_section(edit lines: List<Text>, title: Str, items: [Text]) {
+  lines.push(heading(title, items.size))
+  if not items.is_empty() { lines.push("  {items.join("\n  ")}") }
+}
+
+// Leaves an empty list out, where `add_section` would say "none".
+fn add_section_if_any(edit lines: List<Text>, title: Str, items: [Text]) {
+  if not items.is_empty() { add_section(edit lines, title, items) }
 }
 
 fn describe(object: Object, position: Position) -> Text {

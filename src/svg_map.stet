@@ -42,7 +42,7 @@ pub fn draw(world: World, plan: Plan, area: Rectangle) -> Text {
     <svg xmlns="http://www.w3.org/2000/svg" viewBox="0 0 {width} {height}" font-family="sans-serif" font-size="13" fill="#e6e9ef">
     <rect width="{width}" height="{height}" fill="#12161d"/>
     <text x="{border}" y="38" font-size="20">Chunks {area}</text>
-    <text x="{border}" y="62">{report.plan_summary(world, plan)}</text>
+    <text x="{border}" y="62">{report.kept_counts(world, plan)}</text>
     <svg x="{border}" y="{heading_height}" width="{map_side}" height="{map_height}" viewBox="0 0 {area.width()} {area.height()}">
     <g shape-rendering="crispEdges">
     {land}</g>
