@@ -288,19 +288,15 @@ fn run_repair(path: Path, backups: [cli.File], options: RepairOptions) {
   claim before output.save(_, saved, _, _) {
     any Folder.salvage(from) returned found {
       from == path
-        and (every position, chunk in found.folder.world { saved.get(position) == chunk })
-        and every position: Position {
-          if found.damage.covers(position) { saved.has(position) or options.accept_loss }
-        }
+        and repair.keeps_every_chunk(found.folder.world, saved)
+        and (options.accept_loss or repair.leaves_no_gap(found.damage, saved))
     }
   }
 
   // Without consent, the copy has a chunk wherever any backup has a sound one that was changed.
   claim before output.save(_, saved, _, _) {
     every Folder.salvage(_) returned found {
-      every position, chunk in found.folder.world {
-        if chunk.player_changes > 0 { saved.has(position) or options.accept_loss }
-      }
+      options.accept_loss or repair.has_chunk_at_every_change(found.folder.world, saved)
     }
   }
 

@@ -32,6 +32,23 @@ pub type Repair {
     not @merged.world.has(position) and not @damage.covers(position)
   }
 
+// A repair's rules, in terms of what was read and what's saved. Consent waives the last two.
+pub spec fn keeps_every_chunk(sound: World, saved: World) -> Bool {
+  every position, chunk in sound { saved.get(position) == chunk }
+}
+
+pub spec fn leaves_no_gap(damage: Damage, saved: World) -> Bool {
+  every position: Position {
+    if damage.covers(position) { saved.has(position) }
+  }
+}
+
+pub spec fn has_chunk_at_every_change(sound: World, saved: World) -> Bool {
+  every position, chunk in sound {
+    if chunk.player_changes > 0 { saved.has(position) }
+  }
+}
+
 // Starts with the world's sound chunks.
 pub fn Repair.new(take present: Folder, take damage: Damage) -> Repair fails AlreadyDuplicated {
   claim if has_unique_ids((old present).world) { succeeds }
