@@ -69,6 +69,9 @@ pub fn survey(region: Region, file: [u8]) -> Survey {
   claim accounts_for(region, file, result.sound, result.damage)
   claim result.damage.is_empty() == is_undamaged(region, file)
 
+  // Each record of an undamaged file is its own slot's, so none is another region's.
+  prove if is_undamaged(region, file) { not points_to_other_region(region, file) }
+
   sound = sound_chunks(region, file)
   if sectors.is_table_intact(file, slot => sound.has(region.position_of(slot)))
       and not has_foreign_record(region, file) {
