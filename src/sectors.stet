@@ -158,13 +158,22 @@ pub fn decode(file: [u8]) -> Records fails TableError {
     every slot in 0..slot_count { holds(file, slot, result[slot]) }
   }
 
-  if find_table_error(file, _ => true) is some(error) { fail error }
+  if header_error(file) is some(error) { fail error }
 
-  var records = List<List<u8>>()
+  var records = List<List<u8>>(), is_used = unused_sectors(file)
   for slot in 0..slot_count {
     invariant records.size == slot
+    invariant are_apart(file, slot)
+    invariant every sector in 0..is_used.size { is_used[sector] == is_taken(file, slot, sector) }
 
-    records.push(record_at(file, slot))
+    entry = entry_at(file, slot) else {
+      records.push([])
+      continue
+    }
+
+    if not entry.fits_in(file) { fail :outside }
+    if not take_sectors(edit is_used, entry) { fail :overlap }
+    records.push(entry.record_in(file))
   }
 
   records
@@ -181,23 +190,9 @@ pub fn is_table_intact(file: [u8], counts: fn(Slot) -> Bool) -> Bool {
 
   claim if result and all_count { is_sound(file) }
 
-  find_table_error(file, slot => not record_at(file, slot).is_empty() and counts(slot)) is none
-}
+  if header_error(file) is not none { return false }
 
-// The first thing that's wrong with the header, or with the entries of the slots that count.
-fn find_table_error(file: [u8], counts: fn(Slot) -> Bool) -> TableError? {
-  claim if result is none { is_sealed(file) }
-  claim if is_sound(file) { result is none }
-  spec all_count = every slot in 0..slot_count {
-    if has_entry(file, slot) { counts(slot) }
-  }
-
-  claim if result is none and all_count { is_sound(file) }
-
-  if file.size < table_end or not file.starts_with(magic) { return :not_a_region }
-  if file.load_be32(checksum_offset) != table_checksum(file) { return :bad_checksum }
-
-  var is_used = List.filled(file.size.ceil_div(sector_size), false)
+  var is_used = unused_sectors(file)
   for slot in 0..slot_count {
     invariant if all_count { are_apart(file, slot) }
     invariant every sector in 0..is_used.size {
@@ -205,16 +200,29 @@ fn find_table_error(file: [u8], counts: fn(Slot) -> Bool) -> TableError? {
     }
 
     entry = entry_at(file, slot) else continue
-    if not counts(slot) { continue }
-    if not entry.fits_in(file) { return :outside }
-
-    end_sector = entry.first_sector + entry.size.ceil_div(sector_size)
-    edit claimed = is_used[entry.first_sector..end_sector]
-    if claimed.has(true) { return :overlap }
-    claimed.fill(true)
+    if not entry.fits_in(file) or not counts(slot) { continue }
+    if not take_sectors(edit is_used, entry) { return false }
   }
 
+  true
+}
+
+fn header_error(file: [u8]) -> TableError? {
+  claim (result is none) == is_sealed(file)
+
+  if file.size < table_end or not file.starts_with(magic) { return :not_a_region }
+  if file.load_be32(checksum_offset) != table_checksum(file) { return :bad_checksum }
   none
+}
+
+fn unused_sectors(file: [u8]) -> List<Bool> { List.filled(file.size.ceil_div(sector_size), false) }
+
+// Marks the sectors of an entry that fits in the file. Returns false if any is already used.
+fn take_sectors(edit is_used: List<Bool>, entry: Entry) -> Bool {
+  edit wanted = is_used[entry.first_sector..entry.first_sector + entry.size.ceil_div(sector_size)]
+  if wanted.has(true) { return false }
+  wanted.fill(true)
+  true
 }
 
 // ## Reading one entry, whatever state the rest of the table is in
