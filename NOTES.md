@@ -14,31 +14,26 @@
 11. A symbolic link never hides a running game.
 
 ## Other rules
-- Only a changed chunk gets a margin. One that's visited or linked is kept alone.
-- Links count in both directions and for every kind of object, and chains are followed from every kept chunk, not only from changed ones.
 - A link keeps the chunk that it names even if its identity is nowhere in the world, and every chunk that holds that identity even if the named chunk is missing or holds it too. A missing chunk or identity joins nothing, and nor does an identity that no link names.
-- `--drop` never removes a home, its margin or one end of a link. In its rectangle, a visit is no reason to keep a chunk. One that's kept there for a link counts as linked, however long it was visited. A chunk outside that was kept only for a link to a dropped one goes too, and the `Dropping` line doesn't count it.
-- If `--drop` is given twice, the last one counts, as with `--area`.
-- A trim rewrites no link. The picture draws a link's line only to the chunk that it names, and a restore reports a link to an object that has moved as broken.
-- A damaged region file, in a world or a backup, stops a map, a trim or a restore, since an unreadable chunk might be a home. Damage stops a restore even inside its rectangle. Only `check` and `repair` read past it.
+- A chunk that's kept in the rectangle of `--drop` for a link counts as linked, however long it was visited. A chunk outside that was kept only for a link to a dropped one goes too.
+- If `--drop` or `--area` is given twice, the last one counts.
+- The picture draws a link's line only to the chunk that it names, even if its object has moved.
+- Damage in the world or the backup stops a restore, whether it's inside the rectangle or not.
 - A region file that's misnamed, that the system can't read, or that's a symbolic link out of its folder stops every command, even in a backup that a repair needs nothing from.
-- A folder with no region files isn't a world. A file whose name doesn't end in `.region`, in any case, isn't copied. A trim, a restore or a repair warns of each one in the world's folder.
+- A region file is one whose name ends in `.region`, in any case, and a folder with none isn't a world. A trim, a restore or a repair warns of each other file in the world's folder, but not in a backup's.
 - `--out` can't exist already or be inside an input, and its parent has to exist. A run that's killed may leave `.partial-tree-of-NAME` beside it, which the next run with that `--out` removes. Nothing in such a folder is accepted as a world or a backup.
 - A copy gets the usual permissions of a new folder, and not the world's.
-- Stop the game first. No copy is made while it has a region file open for writing, even if it's idle. If an input is seen to change before the copy is finished, even in its permissions, nothing is written.
+- No copy is made while the game has a region file open for writing, even if it's idle. If an input is seen to change before the copy is finished, even in its permissions, nothing is written.
 - A restore or a repair prints its report after the copy appears. If the report is lost, as in a closed pipe, the same command without `--out` prints it again.
-- A trim that would keep nothing is refused, and so is a restore of an area where the backup has nothing.
-- A restore leaves alone a chunk that the backup lacks, and the report counts it. So it doesn't undo building on land that a trimmed backup lacks.
-- The present world's copy of a duplicated object survives a restore. If the backup's rectangle has an identity twice, the first one that's read is kept.
-- A restore is refused if the world has duplicates that it wouldn't replace, and names a pair.
+- A trim or a repair that would leave no chunks is refused, and so is a restore of an area where the backup has nothing. That holds even without `--out`.
+- A restore's report counts the rectangle's chunks that the backup lacks. They're left alone, so a restore doesn't undo building on land that a trimmed backup lacks.
+- File order goes by region file name in byte order, then slot, then an object's place in its chunk. The lists of a check or a repair, and a restore's chunks that lose player changes, are in that order, whichever folder a chunk came from.
+- Of two objects with one identity, a restore or a repair keeps the one in a chunk that stays. Otherwise it keeps the first, going by the backups as named, and then by file order.
+- A restore or a repair is refused, even without `--out`, if the world's chunks that would stay hold an identity twice. It names a pair, and prints no report.
 - A portal with no link, or that links to itself by both its identity and its chunk, is unlit and isn't reported. A portal that leads to an unlit one is.
-- A linked portal is broken unless its partner links back to it. A restore reports broken links, marks those that were already broken, mends none, and still exits with 0.
-- A link was already broken if the world has an object with the same identity, kind and link, in any chunk, whose link is broken there for any reason.
+- A link is broken if its object isn't in the chunk that it names, and a portal's also unless its partner links back to it. A restore or a repair reports the whole copy's broken links, mends none, and still exits with 0.
+- A restore marks the links that were already broken, and a repair doesn't. A link was already broken if the world has an object with the same identity, kind and link, in any chunk, whose link is broken there for any reason.
 - A square of the text map that covers several chunks shows the first of changed, linked, margin and visited that it has. It looks dropped only if all of it is.
 - A chunk is sound if its table entry points to a valid record of that very position, after the header and within the file. Nothing else matters, and free sectors are never searched.
 - A table is damaged if it's cut short, lacks `WTR1`, fails its checksum, gives one sector to two sound chunks, or has an entry that points to a valid record of another region's chunk, after the header and within the file. Each of its slots without a sound chunk is in doubt. In any other table, an entry with a size above 0 and no sound chunk is a damaged chunk.
-- An empty slot, a missing file or missing padding, even the header's, isn't damage. So `check` passes a world whose region was deleted, and a repair only lists the changed chunks that its backups have there.
-- A repair leaves out a backup's object if its identity is already there. Sound chunks come first, then the backups as named, each in the lists' order.
-- The lists of a check or a repair, and a restore's chunks that lose player changes, go by region file name in byte order, then slot, then an object's place in its chunk, whichever folder the chunk came from.
-- A repair is refused, even without `--out`, if the world's sound chunks hold an identity twice, naming a pair, or if it would leave no chunks. A refusal prints no report.
-- A repair reports the whole repaired world's broken links by a restore's rules, and doesn't mark those that were already broken.
+- An empty slot, a missing file or missing padding, even the header's, isn't damage.
