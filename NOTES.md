@@ -31,7 +31,7 @@
 - Of two objects with one identity, a restore or a repair keeps the one in a chunk that stays. Otherwise it keeps the first, going by the backups as named, and then by file order.
 - A restore or a repair is refused, even without `--out`, if the world's chunks that would stay hold an identity twice. It names a pair, and prints no report.
 - A portal with no link, or that links to itself by both its identity and its chunk, is unlit and isn't reported. A portal that leads to an unlit one is.
-- A link is broken if its object isn't in the chunk that it names, and a portal's also unless its partner links back to it. A restore or a repair reports the whole copy's broken links, mends none, and still exits with 0.
+- A link is broken if its object isn't in the chunk that it names. A portal's link is also broken if its partner doesn't link back. A restore or a repair reports the whole copy's broken links, mends none, and still exits with 0.
 - A restore marks the links that were already broken, and a repair doesn't. A link was already broken if the world has an object with the same identity, kind and link, in any chunk, whose link is broken there for any reason.
 - A square of the text map that covers several chunks shows the first of changed, linked, margin and visited that it has. It looks dropped only if all of it is.
 - A chunk is sound if its table entry points to a valid record of that very position, after the header and within the file. Nothing else matters, and free sectors are never searched.
