@@ -7,7 +7,7 @@ import ../main {
 import ../offsets { in_last_entry_size, in_record, in_table_checksum }
 import ../report
 import ../samples { at, files_holding, holding, portal, saved_chunks }
-import ../slow_repair { Sketch }
+import ../slow_repair { Harm, Sketch, Zone }
 import ../world { Chunk, Object, World }
 
 const only_reported = "Nothing was written. Add --out FOLDER to write the repaired world."
@@ -337,8 +337,7 @@ test "repair warns of the world's other files, and not of a backup's" with scena
 
 // ## Against a plain model
 
-test "a repair's files and report match a plain model" (now: Sketch, first: Sketch, second: Sketch)
-    with scenarios {
+fn compare_with_slow_repair(now: Sketch, first: Sketch, second: Sketch) {
   var files = now.files("now")
   for path, bytes in first.files("first") { files[path] = bytes }
   for path, bytes in second.files("second") { files[path] = bytes }
@@ -369,4 +368,23 @@ test "a repair's files and report match a plain model" (now: Sketch, first: Sket
 
     expect region_files() == expected_files
   })
+}
+
+test "a repair's files and report match a plain model" (now: Sketch, first: Sketch, second: Sketch)
+    with scenarios {
+  compare_with_slow_repair(now, first, second)
+}
+
+// Generated folders seldom go this far.
+test "a repair matches the model when no folder has a sound chunk" with scenarios {
+  emptied = Sketch {
+    things: Map(),
+    trimmed: [],
+    deleted: none,
+    bare_slot: 0,
+    overwritten: none,
+    harms: Zone.all.map(zone => (zone, Harm.cut(0))),
+  }
+
+  compare_with_slow_repair(emptied, emptied, emptied)
 }
